@@ -1,0 +1,90 @@
+// Calendar days, and the ranges that stand for a day or a wait that isn't known exactly.
+import time
+
+// A date, as a count from 1970-01-01, so that windows are plain sums.
+pub data Day { number: Int }
+
+pub Day is Ordered
+
+pub Day is Shown {
+  fn text(self) -> Text {
+    number = time.DayNumber.of(@number) else panic("no window reaches the year 10000")
+    "{time.Date.from_day_number(number)}"
+  }
+}
+
+pub Day is FromText {
+  misfit = "must be a date, such as 2027-01-31"
+
+  fn read(text: Str) -> Day? { Day.from_date(try time.Date.parse(text)) }
+}
+
+pub fn Day.from_date(date: time.Date) -> Day { Day { number: date.day_number() } }
+
+pub fn Day.plus(self, days: Int) -> Day { Day { number: @number + days } }
+
+pub fn Day.days_since(self, earlier: Day) -> Int { @number - earlier.number }
+
+pub fn earlier_of(a: Day, b: Day) -> Day {
+  if a <= b { a } else { b }
+}
+
+pub fn later_of(a: Day, b: Day) -> Day {
+  if a >= b { a } else { b }
+}
+
+// The days from `first` through `last`.
+pub data Span { first: Day, last: Day } where first <= last
+
+pub fn Span.only(day: Day) -> Span { Span { first: day, last: day } }
+
+pub fn Span.has(self, day: Day) -> Bool { @first <= day <= @last }
+
+// Returns the days on which a wait can end, if it starts in this span.
+pub fn Span.after(self, wait: Wait) -> Span {
+  claim every start: Day, end: Day {
+    if @has(start) and wait.least <= end.number - start.number <= wait.most { result.has(end) }
+  }
+
+  Span { first: @first.plus(wait.least), last: @last.plus(wait.most) }
+}
+
+pub Span is Shown {
+  fn text(self) -> Text {
+    if @first == @last { "{@first}" } else { "{@first}..{@last}" }
+  }
+}
+
+pub Span is FromText {
+  misfit = "must be a date, or two in order, such as 2027-01-29..2027-01-31"
+
+  fn read(text: Str) -> Span? {
+    (start, end) = text.cut_text("..")
+    first = try Day.read(start)
+    last = try Day.read(end else start)
+    if first <= last { Span { first, last } } else { none }
+  }
+}
+
+// A number of days that the keeper types. A u16 keeps every window inside the calendar.
+pub type DayCount = u16
+
+// From `least` through `most` days.
+pub data Wait { least: Int, most: Int } where 0 <= least <= most
+
+pub Wait is Shown {
+  fn text(self) -> Text {
+    if @least == @most { "{@least}" } else { "{@least}-{@most}" }
+  }
+}
+
+pub Wait is FromText {
+  misfit = "must be a number of days, or two in order, such as 12-14"
+
+  fn read(text: Str) -> Wait? {
+    (low, high) = text.cut('-')
+    least = try DayCount.of(try low.parse_digits(10))
+    most = try DayCount.of(try (high else low).parse_digits(10))
+    if least <= most { Wait { least, most } } else { none }
+  }
+}
