@@ -1,0 +1,124 @@
+// The family tree: every banded bird, and what's known of its parents.
+import ./days { Day, Span }
+import ./names { Band, SpeciesName }
+
+pub type Sex = male | female
+
+// What's known about a bird. A none means unknown.
+pub data Facts {
+  sex: Sex? = none,
+  hatched: Span? = none,
+  father: Band? = none,
+  mother: Band? = none,
+}
+
+pub data Bird { species: SpeciesName, facts: Facts, gone: Day? = none }
+
+pub type Family { pub readonly birds: Map<Band, Bird> = Map() }
+  // A band stays with its bird for good, even once the bird has gone.
+  claim every method {
+    every band, was in old @birds { @birds.get(band) is some(now) and is_same_bird(was, now) }
+  }
+
+spec fn is_same_bird(was: Bird, now: Bird) -> Bool {
+  now.species == was.species
+    and (was.facts.sex is none or now.facts.sex == was.facts.sex)
+    and (was.facts.hatched is none or now.facts.hatched == was.facts.hatched)
+    and (was.facts.father is none or now.facts.father == was.facts.father)
+    and (was.facts.mother is none or now.facts.mother == was.facts.mother)
+}
+
+pub type FamilyError =
+  | no_such_bird(Band)
+  | band_taken(Band)
+  | wrong_sex(Band, Sex)
+  | wrong_species(Band, SpeciesName)
+  | already_known(Band)
+  | own_ancestor(Band)
+  | gone(Band, Day)
+
+pub FamilyError is Shown {
+  fn text(self) -> Text {
+    match self {
+      :no_such_bird(band) => "no bird wears band {band}"
+      :band_taken(band) => "band {band} already belongs to a bird"
+      :wrong_sex(band, needed) => "{band} isn't recorded as a {needed.name}"
+      :wrong_species(band, needed) => "{band} isn't a {needed}"
+      :already_known(band) => "that contradicts what's recorded for {band}; undo that entry first"
+      :own_ancestor(band) => "that would make {band} its own ancestor"
+      :gone(band, day) => "{band} has been gone since {day}"
+    }
+  }
+}
+
+pub fn Facts.parents(self) -> List<Band> { [@father, @mother].filter_map(parent => parent) }
+
+pub fn Family.new() -> Family { Family {} }
+
+pub fn Family.bird(self, band: Band) -> read Bird {
+  @birds.get(band) else fail FamilyError.no_such_bird(band)
+}
+
+// Looks up a band that came from the tree itself, and not from the keeper.
+pub fn Family.member(self, band: Band) -> read Bird {
+  @birds.get(band) else panic("no bird ever leaves the tree")
+}
+
+pub fn Family.check_parent(self, band: Band, sex: Sex, species: SpeciesName) {
+  parent = @bird(band)
+  if parent.facts.sex != sex { fail FamilyError.wrong_sex(band, sex) }
+  if parent.species != species { fail FamilyError.wrong_species(band, species) }
+}
+
+fn Family.check_parents(self, facts: Facts, species: SpeciesName) {
+  if facts.father is some(father) { @check_parent(father, :male, species) }
+  if facts.mother is some(mother) { @check_parent(mother, :female, species) }
+}
+
+pub fn Family.add(edit self, band: Band, species: SpeciesName, facts: Facts) {
+  claim if (old @birds).has(band) { fails }
+  claim if succeeds { @birds.get(band) == Bird { species, facts } }
+  claim if fails { identical(self, old self) }
+
+  if @birds.has(band) { fail FamilyError.band_taken(band) }
+  @check_parents(facts, species)
+  @birds[band] = Bird { species, facts }
+}
+
+// Fills in facts that were unknown.
+pub fn Family.update(edit self, band: Band, news: Facts) {
+  bird = @bird(band)
+  @check_parents(news, bird.species)
+  if @with_ancestors(news.parents()).has(band) { fail FamilyError.own_ancestor(band) }
+
+  facts = Facts {
+    sex: fill_in(band, bird.facts.sex, news.sex),
+    hatched: fill_in(band, bird.facts.hatched, news.hatched),
+    father: fill_in(band, bird.facts.father, news.father),
+    mother: fill_in(band, bird.facts.mother, news.mother),
+  }
+
+  @birds[band] = Bird { ..bird, facts }
+}
+
+fn fill_in<T: Equal + Copy>(band: Band, known: T?, news: T?) -> T? {
+  if known is none { return news }
+  if news is not none and news != known { fail FamilyError.already_known(band) }
+  known
+}
+
+// The bird died or left the keeper's care. It stays in the tree as an ancestor.
+pub fn Family.mark_gone(edit self, band: Band, day: Day) {
+  edit bird = @birds.get(band) else fail FamilyError.no_such_bird(band)
+  if bird.gone is some(since) { fail FamilyError.gone(band, since) }
+  bird.gone = day
+}
+
+fn Family.with_ancestors(self, take bands: List<Band>) -> Set<Band> {
+  var found = Set<Band>()
+  while bands.pop() is some(band) {
+    if found.add(band) { bands.append(@member(band).facts.parents()) }
+  }
+
+  found
+}
