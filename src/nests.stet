@@ -1,0 +1,205 @@
+// One breeding attempt, and what became of each of its eggs. A record is refused only if it can't
+// be true, and never because it's earlier or later than expected.
+import ./days { Day, Span, later_of }
+import ./names { Band, SpeciesName }
+
+// A nest's number in the diary, or an egg's in its nest.
+pub type Number = Int where it >= 1
+
+pub data Pair { father: Band, mother: Band }
+
+pub data Egg { laid: Span, fate: Fate }
+
+pub type Fate = incubating(last_seen: Day) | failed(Loss) | hatched(Chick)
+
+pub data Chick { hatched: Span, state: ChickState = :unbanded }
+
+pub type ChickState = unbanded | banded(Band) | lost(Loss)
+
+pub data Loss { day: Day, why: Text? = none }
+
+pub type Nest {
+  pub readonly pair: Pair,
+  pub readonly species: SpeciesName,
+  pub readonly opened: Day,
+  pub readonly sitting_since: Day? = none,
+  pub readonly closed: Day? = none,
+  pub readonly eggs: Map<Number, Egg> = Map(),
+  latest_record: Day,
+}
+  // No egg is left behind in a closed nest.
+  claim if @closed is not none {
+    every _, egg in @eggs { egg.fate is not :incubating(_) }
+  }
+
+  // No egg disappears, and none has two endings.
+  claim every method {
+    every number, was in old @eggs {
+      @eggs.get(number) is some(now) and now.laid == was.laid and can_become(was.fate, now.fate)
+    }
+  }
+
+spec fn can_become(was: Fate, now: Fate) -> Bool {
+  match was {
+    :incubating(_) => true
+    :hatched(chick) if chick.state is :unbanded =>
+      now is :hatched(later) and later.hatched == chick.hatched
+    else => now == was
+  }
+}
+
+pub type NestError =
+  | closed
+  | no_such_egg(Number)
+  | egg_exists(Number)
+  | not_incubating(Number)
+  | no_chick(Number)
+  | already_lost(Number)
+  | already_banded(Band)
+  | already_sitting(Day)
+  | nothing_incubating
+  | still_incubating
+  | too_early(Milestone, Day)
+
+pub table Milestone | description: Str {
+  opened            | "the nest was opened"
+  seen_unhatched    | "the egg was last recorded unhatched"
+  hatched           | "the chick hatched"
+  latest_record     | "the nest's latest record"
+}
+
+pub NestError is Shown {
+  fn text(self) -> Text {
+    match self {
+      :closed => "that nest is closed"
+      :no_such_egg(egg) => "that nest has no egg {egg}"
+      :egg_exists(egg) => "that nest already has an egg {egg}"
+      :not_incubating(egg) => "egg {egg} has already hatched or failed"
+      :no_chick(egg) => "egg {egg} has no living chick"
+      :already_lost(egg) => "egg {egg} is already recorded as a loss"
+      :already_banded(band) => "that chick is already in the family tree, as {band}"
+      :already_sitting(day) => "the hen has been sitting since {day}"
+      :nothing_incubating => "no incubating egg in that nest had been laid by then"
+      :still_incubating => "an egg is still incubating; record its hatching or its loss first"
+      :too_early(milestone, day) => "that's before {milestone.description} ({day})"
+    }
+  }
+}
+
+pub data Tally { incubating: Int, failed: Int, hatched: Int }
+
+pub fn Nest.new(pair: Pair, species: SpeciesName, opened: Day) -> Nest {
+  Nest { pair, species, opened, latest_record: opened }
+}
+
+pub fn Nest.tally(self) -> Tally {
+  claim result.incubating + result.failed + result.hatched == @eggs.size
+
+  var tally = Tally { incubating: 0, failed: 0, hatched: 0 }
+  for egg in @eggs.values() {
+    match egg.fate {
+      :incubating(_) => tally.incubating += 1
+      :failed(_) => tally.failed += 1
+      :hatched(_) => tally.hatched += 1
+    }
+  }
+
+  tally
+}
+
+pub fn Nest.egg(self, number: Number) -> read Egg {
+  @eggs.get(number) else fail NestError.no_such_egg(number)
+}
+
+pub fn Nest.lay(edit self, number: Number, laid: Span) {
+  @check_open(laid.first)
+  if @eggs.has(number) { fail NestError.egg_exists(number) }
+  @eggs[number] = Egg { laid, fate: :incubating(laid.first) }
+  @note(laid.last)
+}
+
+pub fn Nest.start_sitting(edit self, day: Day) {
+  @check_open(day)
+  if @sitting_since is some(since) { fail NestError.already_sitting(since) }
+  @sitting_since = day
+  @note(day)
+}
+
+// The keeper looked, and none of the incubating eggs had hatched yet.
+pub fn Nest.see_unhatched(edit self, day: Day) {
+  if not @eggs.any((_, egg) => egg.fate is :incubating(_) and egg.laid.first <= day) {
+    fail NestError.nothing_incubating
+  }
+
+  for number in @eggs.keys() {
+    egg = @egg(number)
+    if egg.fate is :incubating(seen) and seen < day {
+      @eggs[number] = Egg { ..egg, fate: :incubating(day) }
+    }
+  }
+
+  @note(day)
+}
+
+pub fn Nest.hatch(edit self, number: Number, days: Span) {
+  egg = @egg(number)
+  :incubating(seen) = egg.fate else fail NestError.not_incubating(number)
+  check_not_before(days.last, :seen_unhatched, seen)
+
+  // An egg that was whole in the morning can still hatch that day.
+  hatched = Span { first: later_of(days.first, seen), last: days.last }
+  @eggs[number] = Egg { ..egg, fate: :hatched(Chick { hatched }) }
+  @note(days.last)
+}
+
+// An egg that's lost has failed. A chick that's lost still counts as a hatched egg.
+pub fn Nest.lose(edit self, number: Number, loss: Loss) {
+  egg = @egg(number)
+  fate: Fate = match egg.fate {
+    :incubating(seen) => {
+      check_not_before(loss.day, :seen_unhatched, seen)
+      :failed(loss)
+    }
+    :failed(_) | :hatched(Chick { state: :lost(_), .. }) => fail NestError.already_lost(number)
+    :hatched(_) => :hatched(Chick { ..@unbanded_chick(number, loss.day), state: :lost(loss) })
+  }
+
+  @eggs[number] = Egg { ..egg, fate }
+  @note(loss.day)
+}
+
+pub fn Nest.band(edit self, number: Number, band: Band, day: Day) {
+  chick = Chick { ..@unbanded_chick(number, day), state: :banded(band) }
+  @eggs[number] = Egg { ..@egg(number), fate: :hatched(chick) }
+  @note(day)
+}
+
+// Fails unless the egg's chick is alive, has no band, and may have hatched by this day.
+pub fn Nest.unbanded_chick(self, number: Number, day: Day) -> Chick {
+  :hatched(chick) = @egg(number).fate else fail NestError.no_chick(number)
+  match chick.state {
+    :unbanded => check_not_before(day, :hatched, chick.hatched.first)
+    :banded(band) => fail NestError.already_banded(band)
+    :lost(_) => fail NestError.no_chick(number)
+  }
+
+  chick
+}
+
+pub fn Nest.close(edit self, day: Day) {
+  @check_open(day)
+  if @eggs.any((_, egg) => egg.fate is :incubating(_)) { fail NestError.still_incubating }
+  check_not_before(day, :latest_record, @latest_record)
+  @closed = day
+}
+
+fn Nest.note(edit self, day: Day) { @latest_record = later_of(@latest_record, day) }
+
+fn Nest.check_open(self, day: Day) {
+  if @closed is not none { fail NestError.closed }
+  check_not_before(day, :opened, @opened)
+}
+
+fn check_not_before(day: Day, milestone: Milestone, reached: Day) {
+  if day < reached { fail NestError.too_early(milestone, reached) }
+}
