@@ -1,5 +1,8 @@
 // Short ways for tests to write values.
-import ./days { Day, Span }
+import ./days { Day, Span, Wait }
+import ./diary { Diary }
+import ./entries { Entry, Timings }
+import ./family { Facts }
 import ./names { Band, SpeciesName }
 import ./nests { Nest, Pair }
 
@@ -19,7 +22,28 @@ pub fn between(first: Int, last: Int) -> Span { Span { first: day(first), last: 
 
 // A nest that was opened on day 0, with an egg laid on each of these days.
 pub fn nest_with_eggs(laid: [Int]) -> Nest {
-  var nest = Nest.new(Pair { father: band("M"), mother: band("F") }, shama(), day(0))
+  var nest = Nest.new(pair("M", "F"), shama(), day(0))
   for index, number in laid { nest.lay(index + 1, on(number)) }
   nest
+}
+
+pub fn pair(father: Str, mother: Str) -> Pair {
+  Pair { father: band(father), mother: band(mother) }
+}
+
+pub const shama_timings = Timings {
+  incubation: Wait { least: 11, most: 15 },
+  band_age: Wait { least: 5, most: 7 },
+  rest: 30,
+  adult_age: 300,
+}
+
+// A diary with the male M and the female F, whose parents are unknown, and then these entries.
+pub fn diary_with(entries: [Entry]) -> Diary {
+  var diary = Diary.new()
+  diary.apply(:species(shama(), shama_timings))
+  diary.apply(:bird(band("M"), shama(), Facts { sex: :male }))
+  diary.apply(:bird(band("F"), shama(), Facts { sex: :female }))
+  for entry in entries { diary.apply(entry) }
+  diary
 }

@@ -1,0 +1,97 @@
+// What the diary's entries add up to: its species, its nests and its family tree.
+import ./days { Day }
+import ./entries { EggId, Entry, Limit, Timings }
+import ./family { Facts, Family, FamilyError }
+import ./names { Band, SpeciesName }
+import ./nests { Nest, Number, Pair }
+
+const first_cousins: Limit = 12.5
+
+pub type Diary {
+  pub readonly species: Map<SpeciesName, Timings> = Map(),
+  pub readonly limit: Limit = first_cousins,
+  pub readonly family: Family,
+  pub readonly nests: Map<Number, Nest> = Map(),
+}
+
+pub type DiaryError = no_such_species(SpeciesName) | no_such_nest(Number) | nest_exists(Number)
+
+pub DiaryError is Shown {
+  fn text(self) -> Text {
+    match self {
+      :no_such_species(name) => "there's no species {name}; add it with the species command"
+      :no_such_nest(number) => "there's no nest {number}"
+      :nest_exists(number) => "there's already a nest {number}"
+    }
+  }
+}
+
+pub fn Diary.new() -> Diary { Diary { family: Family.new() } }
+
+pub fn Diary.nest(self, number: Number) -> read Nest {
+  @nests.get(number) else fail DiaryError.no_such_nest(number)
+}
+
+pub fn Diary.check_species(self, name: SpeciesName) {
+  if not @species.has(name) { fail DiaryError.no_such_species(name) }
+}
+
+// Looks up the species of a recorded bird or nest.
+pub fn Diary.timings(self, name: SpeciesName) -> Timings {
+  @species.get(name) else panic("a species is recorded before its birds")
+}
+
+pub fn Diary.apply(edit self, entry: Entry) {
+  match entry {
+    :species(name, timings) => @species[name] = timings
+    :limit(limit) => @limit = limit
+    :bird(band, species, facts) => {
+      @check_species(species)
+      @family.add(band, species, facts)
+    }
+    :update(band, facts) => @family.update(band, facts)
+    :gone(band, day) => @family.mark_gone(band, day)
+    :nest(number, pair, day) => @open_nest(number, pair, day)
+    :egg(id, laid) => @change_nest(id.nest, nest => nest.lay(id.egg, laid))
+    :sitting(number, day) => @change_nest(number, nest => nest.start_sitting(day))
+    :unhatched(number, day) => @change_nest(number, nest => nest.see_unhatched(day))
+    :hatch(id, days) => @change_nest(id.nest, nest => nest.hatch(id.egg, days))
+    :loss(id, loss) => @change_nest(id.nest, nest => nest.lose(id.egg, loss))
+    :band(id, band, day) => @band_chick(id, band, day)
+    :close(number, day) => @change_nest(number, nest => nest.close(day))
+  }
+}
+
+fn Diary.change_nest<E>(edit self, number: Number, change: fn(edit Nest) fails E) {
+  edit nest = @nests.get(number) else fail DiaryError.no_such_nest(number)
+  change(edit nest)
+}
+
+fn Diary.open_nest(edit self, number: Number, pair: Pair, day: Day) {
+  if @nests.has(number) { fail DiaryError.nest_exists(number) }
+  species = @family.bird(pair.father).species
+  @family.check_parent(pair.father, :male, species)
+  @family.check_parent(pair.mother, :female, species)
+  for band in [pair.father, pair.mother] {
+    if @family.bird(band).gone is some(gone) and gone < day { fail FamilyError.gone(band, gone) }
+  }
+
+  @nests[number] = Nest.new(pair, species, day)
+}
+
+fn Diary.band_chick(edit self, id: EggId, band: Band, day: Day) {
+  // A chick only gets a band that no bird has had, and joins the tree under its nest's pair.
+  claim if succeeds { not (old @family.birds).has(band) }
+  claim if succeeds {
+    @family.birds.get(band) is some(bird)
+      and @nests.get(id.nest) is some(home)
+      and bird.facts.father == home.pair.father
+      and bird.facts.mother == home.pair.mother
+  }
+
+  edit nest = @nests.get(id.nest) else fail DiaryError.no_such_nest(id.nest)
+  hatched = nest.unbanded_chick(id.egg, day).hatched
+  facts = Facts { hatched, father: nest.pair.father, mother: nest.pair.mother }
+  @family.add(band, nest.species, facts)
+  nest.band(id.egg, band, day)
+}

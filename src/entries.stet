@@ -1,0 +1,32 @@
+// The things that a keeper can write in the diary.
+import ./days { Day, DayCount, Span, Wait }
+import ./family { Facts }
+import ./names { Band, SpeciesName }
+import ./nests { Loss, Number, Pair }
+
+pub data Timings {
+  incubation: Wait,  // from when the hen starts sitting on an egg until it hatches
+  band_age: Wait,    // the ages at which a band fits, where a chick hatches at age 0
+  rest: DayCount,    // from closing a nest until its parents may breed again
+  adult_age: DayCount,
+}
+
+pub type Percent = Decimal(4)
+pub type Limit = Percent where 0 <= it <= 100
+
+pub data EggId { nest: Number, egg: Number }
+
+pub type Entry =
+  | species(SpeciesName, Timings)
+  | limit(Limit)
+  | bird(Band, SpeciesName, Facts)
+  | update(Band, Facts)
+  | gone(Band, Day)
+  | nest(Number, Pair, Day)
+  | egg(EggId, Span)
+  | sitting(Number, Day)
+  | unhatched(Number, Day)
+  | hatch(EggId, Span)
+  | loss(EggId, Loss)
+  | band(EggId, Band, Day)
+  | close(Number, Day)
