@@ -30,3 +30,15 @@ pub type Entry =
   | loss(EggId, Loss)
   | band(EggId, Band, Day)
   | close(Number, Day)
+
+// The latest day on which the entry says that something happened.
+pub fn Entry.last_day(self) -> Day? {
+  match self {
+    :species(_, _) | :limit(_) => none
+    :bird(_, _, facts) | :update(_, facts) => facts.hatched?.last
+    :egg(_, days) | :hatch(_, days) => days.last
+    :loss(_, loss) => loss.day
+    :gone(_, day) | :sitting(_, day) | :unhatched(_, day) | :close(_, day) => day
+    :nest(_, _, day) | :band(_, _, day) => day
+  }
+}
