@@ -49,6 +49,12 @@ pub fn Span.after(self, wait: Wait) -> Span {
   Span { first: @first.plus(wait.least), last: @last.plus(wait.most) }
 }
 
+// How long it can be from a day in this span to one in `end`. Returns none if `end` is all earlier.
+pub fn Span.wait_until(self, end: Span) -> Wait? {
+  if end.last < @first { return none }
+  Wait { least: max(end.first.days_since(@last), 0), most: end.last.days_since(@first) }
+}
+
 pub Span is Shown {
   fn text(self) -> Text {
     if @first == @last { "{@first}" } else { "{@first}..{@last}" }
@@ -71,6 +77,16 @@ pub type DayCount = u16
 
 // From `least` through `most` days.
 pub data Wait { least: Int, most: Int } where 0 <= least <= most
+
+pub fn Wait.including(self, other: Wait) -> Wait {
+  Wait { least: min(@least, other.least), most: max(@most, other.most) }
+}
+
+pub fn Wait.overlap(self, other: Wait) -> Wait? {
+  least = max(@least, other.least)
+  most = min(@most, other.most)
+  if least <= most { Wait { least, most } } else { none }
+}
 
 pub Wait is Shown {
   fn text(self) -> Text {

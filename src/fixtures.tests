@@ -1,7 +1,7 @@
 // Short ways for tests to write values.
 import ./days { Day, Span, Wait }
 import ./diary { Diary }
-import ./entries { Entry, Timings }
+import ./entries { EggId, Entry, Timings }
 import ./family { Facts }
 import ./names { Band, SpeciesName }
 import ./nests { Nest, Pair }
@@ -46,4 +46,14 @@ pub fn diary_with(entries: [Entry]) -> Diary {
   diary.apply(:bird(band("F"), shama(), Facts { sex: :female }))
   for entry in entries { diary.apply(entry) }
   diary
+}
+
+pub fn egg_id(nest: Int, egg: Int) -> EggId { EggId { nest, egg } }
+
+// The entries for a nest of M and F that's opened on this day, with an egg on each of the next
+// three.
+pub fn clutch(nest: Int, opened: Int) -> List<Entry> {
+  var entries: List<Entry> = [:nest(nest, pair("M", "F"), day(opened))]
+  for egg in 1..=3 { entries.push(:egg(egg_id(nest, egg), on(opened + egg))) }
+  entries
 }

@@ -1,0 +1,102 @@
+// When an egg should hatch. The window starts from the species' timing, and narrows with the pair's
+// history and with each thing that's seen in the nest.
+import ./days { Day, Span, Wait, earlier_of, later_of }
+import ./diary { Diary }
+import ./nests { Egg, Nest, Pair }
+
+// One or two eggs could be a fluke.
+const eggs_to_learn_from = 3
+
+// How much longer or shorter an egg's incubation is likely to be than its nestmates'.
+const nestmate_margin = 1
+
+// The narrowest source that a Timing draws on.
+pub type Basis = species | pair(eggs: Int) | nestmates
+
+// How long a nest's eggs take to hatch. Learning narrows `likely`, but only ever widens `possible`.
+pub data Timing { likely: Wait, possible: Wait, basis: Basis }
+
+pub data HatchWindow { likely: Span, possible: Span }
+
+pub fn timing(diary: Diary, nest: Nest) -> Timing {
+  claim result.possible.least <= diary.timings(nest.species).incubation.least
+  claim result.possible.most >= diary.timings(nest.species).incubation.most
+
+  expected = diary.timings(nest.species).incubation
+  var likely = expected, possible = expected, basis = Basis.species
+
+  history = pair_history(diary, nest.pair)
+  if covering(history) is some(learned) {
+    possible = possible.including(learned)
+    if history.size >= eggs_to_learn_from {
+      likely = learned
+      basis = :pair(history.size)
+    }
+  }
+
+  if covering(incubations(nest)) is some(taken) {
+    near = Wait { least: max(taken.least - nestmate_margin, 0), most: taken.most + nestmate_margin }
+    narrowed = likely.overlap(near) else near
+    if narrowed != likely { basis = :nestmates }
+    likely = narrowed
+  }
+
+  Timing { likely, possible: possible.including(likely), basis }
+}
+
+// Returns none unless the egg is incubating.
+pub fn hatch_window(nest: Nest, egg: Egg, taking: Timing) -> HatchWindow? {
+  :incubating(last_seen) = egg.fate else return none
+  start = incubation_start(nest, egg)
+
+  // The hen may have sat before the keeper noticed, so this counts from the laying.
+  widest = Span { first: egg.laid.first, last: start.last }.after(taking.possible)
+  possible = starting_from(widest, last_seen)
+  likely = start.after(taking.likely)
+  HatchWindow {
+    likely: if last_seen <= likely.last { starting_from(likely, last_seen) } else { possible },
+    possible,
+  }
+}
+
+// A span that's already over keeps its last day, to say when the egg was due.
+fn starting_from(span: Span, day: Day) -> Span {
+  Span { first: later_of(span.first, earlier_of(day, span.last)), last: span.last }
+}
+
+// An egg waits until the hen sits, which she does by the time that her clutch is complete.
+fn incubation_start(nest: Nest, egg: Egg) -> Span {
+  if nest.sitting_since is some(day) {
+    return Span { first: later_of(egg.laid.first, day), last: later_of(egg.laid.last, day) }
+  }
+
+  var last = egg.laid.last
+  for _, other in nest.eggs { last = later_of(last, other.laid.last) }
+  Span { first: egg.laid.first, last }
+}
+
+// How long each of the nest's hatched eggs took, as closely as the records say.
+fn incubations(nest: Nest) -> List<Wait> {
+  nest.eggs.filter_map((_, egg) => {
+    :hatched(chick) = egg.fate else return none
+    incubation_start(nest, egg).wait_until(chick.hatched)
+  })
+}
+
+// The incubations that are known to the day, from all of the pair's nests.
+fn pair_history(diary: Diary, pair: Pair) -> List<Wait> {
+  var history = List<Wait>()
+  for _, nest in diary.nests {
+    if nest.pair == pair {
+      history += incubations(nest).filter(wait => wait.least == wait.most)
+    }
+  }
+
+  history
+}
+
+fn covering(waits: [Wait]) -> Wait? {
+  var all = try waits.first()
+  for wait in waits { all = all.including(wait) }
+  all
+}

@@ -1,0 +1,77 @@
+import ./entries { Entry }
+import ./family { Facts }
+import ./fixtures { band, between, clutch, day, diary_with, egg_id, on, shama }
+
+fn window_of(diary: Diary, number: Int, egg: Int) -> HatchWindow {
+  nest = diary.nest(number)
+  hatch_window(nest, nest.egg(egg), timing(diary, nest)) else panic("the egg is incubating")
+}
+
+// Nest 1, whose eggs took these numbers of days.
+fn past_clutch(taken: [Int]) -> List<Entry> {
+  var entries = clutch(1, 0)
+  entries.push(:sitting(1, day(3)))
+  for at, days in taken { entries.push(:hatch(egg_id(1, at + 1), on(3 + days))) }
+  entries
+}
+
+test "each observation narrows the window" {
+  var diary = diary_with(clutch(1, 0))
+  expect window_of(diary, 1, 1).likely == between(12, 18)
+  diary.apply(:sitting(1, day(3)))
+  expect window_of(diary, 1, 1)
+    == HatchWindow { likely: between(14, 18), possible: between(12, 18) }
+  diary.apply(:unhatched(1, day(15)))
+  expect window_of(diary, 1, 1).likely == between(15, 18)
+  diary.apply(:hatch(egg_id(1, 2), on(15)))
+  expect window_of(diary, 1, 1)
+    == HatchWindow { likely: between(15, 16), possible: between(15, 18) }
+}
+
+test "a pair's timing is learned from three eggs, and not from two" {
+  expect window_of(diary_with(past_clutch([12, 13, 12]) + clutch(2, 97)), 2, 3)
+    == HatchWindow { likely: between(112, 113), possible: between(111, 115) }
+  expect window_of(diary_with(past_clutch([12, 13]) + clutch(2, 97)), 2, 3).likely
+    == between(111, 115)
+}
+
+test "one early egg is enough to watch a pair earlier" {
+  expect window_of(diary_with(past_clutch([9]) + clutch(2, 97)), 2, 3)
+    == HatchWindow { likely: between(111, 115), possible: between(109, 115) }
+}
+
+test "an egg whose day isn't known teaches later nests nothing" {
+  var diary = diary_with(past_clutch([12, 12]) + clutch(2, 97))
+  diary.apply(:hatch(egg_id(1, 3), between(10, 16)))
+  expect window_of(diary, 2, 3)
+    == HatchWindow { likely: between(111, 115), possible: between(111, 115) }
+}
+
+test "one pair's timing isn't used for another" {
+  var diary = diary_with(past_clutch([12, 12, 12]))
+  diary.apply(:bird(band("G"), shama(), Facts { sex: :female }))
+  diary.apply(:nest(2, fixtures.pair("M", "G"), day(100)))
+  diary.apply(:egg(egg_id(2, 1), on(100)))
+  expect window_of(diary, 2, 1).likely == between(111, 115)
+}
+
+test "an egg that outlasts its pair's timing gets the rest of its species'" {
+  var diary = diary_with(past_clutch([12, 12, 12]) + clutch(2, 97))
+  diary.apply(:unhatched(2, day(113)))
+  expect window_of(diary, 2, 3).likely == between(113, 115)
+  diary.apply(:unhatched(2, day(120)))
+  expect window_of(diary, 2, 3).possible == on(115)
+}
+
+test "a nestmate that hatches far too early moves the window" {
+  expect window_of(diary_with(past_clutch([8])), 1, 3)
+    == HatchWindow { likely: between(10, 12), possible: between(10, 18) }
+}
+
+test "a sitting that's dated after a hatching gives no timing" {
+  var diary = diary_with(clutch(1, 0))
+  diary.apply(:hatch(egg_id(1, 1), on(13)))
+  diary.apply(:sitting(1, day(14)))
+  expect timing(diary, diary.nest(1)).basis == :species
+  expect window_of(diary, 1, 2).possible.first == day(13)
+}
