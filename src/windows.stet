@@ -45,9 +45,10 @@ pub fn timing(diary: Diary, nest: Nest) -> Timing {
 }
 
 // Returns none unless the egg is incubating.
-pub fn hatch_window(nest: Nest, egg: Egg, taking: Timing) -> HatchWindow? {
+pub fn hatch_window(diary: Diary, nest: Nest, egg: Egg) -> HatchWindow? {
   :incubating(last_seen) = egg.fate else return none
   start = incubation_start(nest, egg)
+  taking = timing(diary, nest)
 
   // The hen may have sat before the keeper noticed, so this counts from the laying.
   widest = Span { first: egg.laid.first, last: start.last }.after(taking.possible)

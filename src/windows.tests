@@ -4,7 +4,7 @@ import ./fixtures { band, between, clutch, day, diary_with, egg_id, on, shama }
 
 fn window_of(diary: Diary, number: Int, egg: Int) -> HatchWindow {
   nest = diary.nest(number)
-  hatch_window(nest, nest.egg(egg), timing(diary, nest)) else panic("the egg is incubating")
+  hatch_window(diary, nest, nest.egg(egg)) else panic("the egg is incubating")
 }
 
 // Nest 1, whose eggs took these numbers of days.

@@ -1,0 +1,87 @@
+// What the keeper has to look at on a given day.
+import ./days { Day, Span, Wait }
+import ./diary { Diary }
+import ./nests { Egg, Nest, Number }
+import ./windows { HatchWindow }
+
+// The most urgent comes first.
+pub table Task     | is_due: Bool {
+  band_last_chance | true
+  band_now         | true
+  band_may_fit     | true
+  band_missed      | true
+  hatch_overdue    | true
+  hatch_late       | true
+  hatch_due        | true
+  hatch_possible   | true
+  look_for_egg     | true
+  close_nest       | true
+  band_later       | false
+  hatch_later      | false
+}
+
+pub data Check { task: Task, nest: Number, egg: Number? = none }
+
+pub fn checks(diary: Diary, today: Day) -> List<Check> {
+  var all = List<Check>()
+  for number, nest in diary.nests { all += nest_checks(diary, number, nest, today) }
+  all.sorted_by(found => (Int(found.task), found.nest, found.egg else 0))
+}
+
+fn nest_checks(diary: Diary, number: Number, nest: Nest, today: Day) -> List<Check> {
+  var found = List<Check>()
+  for egg_number, egg in nest.eggs {
+    if egg_task(diary, nest, egg, today) is some(task) {
+      found.push(Check { task, nest: number, egg: egg_number })
+    }
+  }
+
+  if nest.closed is none {
+    if is_laying(nest, today) {
+      has_laid_today = nest.eggs.any((_, egg) => egg.laid.first == today)
+      if not has_laid_today { found.push(Check { task: :look_for_egg, nest: number }) }
+    } else if found.all(other => other.task is :band_missed) {
+      found.push(Check { task: :close_nest, nest: number })
+    }
+  }
+
+  found
+}
+
+fn egg_task(diary: Diary, nest: Nest, egg: Egg, today: Day) -> Task? {
+  match egg.fate {
+    :incubating(_) => hatch_task(try windows.hatch_window(diary, nest, egg), today)
+    :hatched(chick) if chick.state is :unbanded => {
+      task = band_task(chick.hatched, diary.timings(nest.species).band_age, today)
+
+      // Closing the nest is how the keeper accepts that a band was missed.
+      if task is :band_missed and nest.closed is not none { none } else { task }
+    }
+    :hatched(_) | :failed(_) => none
+  }
+}
+
+fn hatch_task(window: HatchWindow, today: Day) -> Task {
+  if today < window.possible.first { return :hatch_later }
+  if today < window.likely.first { return :hatch_possible }
+  if today <= window.likely.last { return :hatch_due }
+  if today <= window.possible.last { :hatch_late } else { :hatch_overdue }
+}
+
+// If the day of hatching is uncertain, so is the chick's age.
+fn band_task(hatched: Span, band_age: Wait, today: Day) -> Task {
+  youngest = today.days_since(hatched.last)
+  oldest = today.days_since(hatched.first)
+  if oldest < band_age.least { return :band_later }
+  if youngest > band_age.most { return :band_missed }
+  if oldest >= band_age.most { return :band_last_chance }
+  if youngest >= band_age.least { :band_now } else { :band_may_fit }
+}
+
+// A songbird lays every morning until her clutch is complete, but may skip one.
+const longest_laying_gap = 2
+
+fn is_laying(nest: Nest, today: Day) -> Bool {
+  nest.eggs.is_empty()
+    or nest.eggs.any((_, egg) => today.days_since(egg.laid.last) <= longest_laying_gap)
+}
