@@ -36,6 +36,10 @@ pub fn later_of(a: Day, b: Day) -> Day {
 // The days from `first` through `last`.
 pub data Span { first: Day, last: Day } where first <= last
 
+pub fn Span.of(first: Day, last: Day) -> Span? {
+  if first <= last { Span { first, last } } else { none }
+}
+
 pub fn Span.only(day: Day) -> Span { Span { first: day, last: day } }
 
 pub fn Span.has(self, day: Day) -> Bool { @first <= day <= @last }
@@ -47,6 +51,17 @@ pub fn Span.after(self, wait: Wait) -> Span {
   }
 
   Span { first: @first.plus(wait.least), last: @last.plus(wait.most) }
+}
+
+// Returns the days on which a wait can end, whichever day of this span it starts on.
+pub fn Span.surely_after(self, wait: Wait) -> Span? {
+  claim every start: Day, end: Day {
+    if result is some(sure) and @has(start) and sure.has(end) {
+      wait.least <= end.number - start.number <= wait.most
+    }
+  }
+
+  Span.of(@last.plus(wait.least), @first.plus(wait.most))
 }
 
 // How long it can be from a day in this span to one in `end`. Returns none if `end` is all earlier.
@@ -66,9 +81,7 @@ pub Span is FromText {
 
   fn read(text: Str) -> Span? {
     (start, end) = text.cut_text("..")
-    first = try Day.read(start)
-    last = try Day.read(end else start)
-    if first <= last { Span { first, last } } else { none }
+    Span.of(try Day.read(start), try Day.read(end else start))
   }
 }
 

@@ -42,3 +42,11 @@ pub fn Entry.last_day(self) -> Day? {
     :nest(_, _, day) | :band(_, _, day) => day
   }
 }
+
+pub fn Entry.nest_number(self) -> Number? {
+  match self {
+    :species(_, _) | :limit(_) | :bird(_, _, _) | :update(_, _) | :gone(_, _) => none
+    :nest(number, _, _) | :sitting(number, _) | :unhatched(number, _) | :close(number, _) => number
+    :egg(id, _) | :hatch(id, _) | :loss(id, _) | :band(id, _, _) => id.nest
+  }
+}

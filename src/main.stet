@@ -4,12 +4,15 @@ import io
 import settings
 import system
 import zone
-import ./days { Day }
+import ./days { Day, Span }
 import ./diary { Diary }
-import ./entries { Entry }
+import ./entries { EggId, Entry }
+import ./nests { Loss, Pair, next_number }
 import ./options { Command, Options }
 import ./store
 import ./views/log
+import ./views/nest_report
+import ./windows
 
 type Session { path: Path, today: Day }
 
@@ -20,6 +23,26 @@ fn Session.run(self, command: Command) -> Text {
     :bird(band, species, given) => @record(_ => :bird(band, species, given.facts()))
     :update(band, given) => @record(_ => :update(band, given.facts()))
     :gone(band, given) => @record(_ => :gone(band, given.on else @today))
+    :nest(father, mother, given) => @record(
+      diary => :nest(next_number(diary.nests), Pair { father, mother }, given.on else @today)
+    )
+    :egg(nest, given) => @record(diary => {
+      :egg(EggId { nest, egg: next_number(diary.nest(nest).eggs) }, given.on else Span.only(@today))
+    })
+    :sitting(nest, given) => @record(_ => :sitting(nest, given.on else @today))
+    :unhatched(nest, given) => @record(_ => :unhatched(nest, given.on else @today))
+    :hatch(nest, egg, given) => @record(diary => {
+      id = EggId { nest, egg }
+      days = given.on else Span.only(@today)
+      :hatch(id, if given.found { windows.days_hatched(diary, id, days.last) } else { days })
+    })
+    :loss(nest, egg, given) =>
+      @record(_ => :loss(EggId { nest, egg }, Loss { day: given.on else @today, why: given.why }))
+    :band(nest, egg, band, given) =>
+      @record(_ => :band(EggId { nest, egg }, band, given.on else @today))
+    :close(nest, given) => @record(_ => :close(nest, given.on else @today))
+    :nests(none) => nest_report.all_nests(@diary())
+    :nests(some(nest)) => nest_report.one_nest(@diary(), nest)
     :limit(limit) => @record(_ => :limit(limit))
     :log => log.all_entries(store.load(@path))
     :undo(number) => {
@@ -29,9 +52,13 @@ fn Session.run(self, command: Command) -> Text {
   }
 }
 
+fn Session.diary(self) -> Diary { store.load(@path).replay() }
+
 fn Session.record<E>(self, write: pure fn(Diary) -> Entry fails E) -> Text {
   change = store.change(@path, journal => journal.add(@today, write))
-  "Entry {change.number}: {log.describe(change.entry)}\n"
+  receipt = "Entry {change.number}: {log.describe(change.entry)}\n"
+  nest = change.entry.nest_number() else return receipt
+  receipt + nest_report.one_nest(change.diary, nest)
 }
 
 // The keeper's own date. At dawn in Java, it's still yesterday in UTC.

@@ -1,11 +1,19 @@
 // These tests run the real main on a simulated machine.
+import time
 import server/scenarios {
   CommandResult, check_all_or_nothing, check_concurrent, read_file, run_command, write_file,
 }
 
 const add_species = "species shama --incubation 11-15 --band 5-7 --rest 30 --adult 300"
 
-fn with_empty_folder(scene: fn()) { scenarios.run(main, autostart: false, scene) }
+// It's dawn on 2027-01-20 in Java, and still the 19th in UTC.
+fn with_empty_folder(scene: fn()) {
+  scenarios.run(main, autostart: false, settings: ["TZ=WIB-7"], () => {
+    dawn = time.parse("2027-01-20T05:30:00+07:00") else panic("that's a time")
+    scenarios.move_clock(dawn - Clock.now())
+    scene()
+  })
+}
 
 // Starts with three entries: a species, the male M and the female F.
 fn with_pair(scene: fn()) {
@@ -77,6 +85,56 @@ test "the keeper can choose the diary's file" with scenarios {
     enter(["SONGBIRD_DIARY=a.json limit 1", "SONGBIRD_DIARY=a.json limit 2 --diary b.json"])
     expect output_of("--diary a.json log") == "1. relatedness limit set to 1%\n"
     expect output_of("--diary b.json log") == "1. relatedness limit set to 2%\n"
+  })
+}
+
+fn lay_three_eggs() {
+  enter(["nest M F --on 2027-01-01", "egg 1 --on 2027-01-02", "egg 1 --on 2027-01-03"])
+  enter(["egg 1 --on 2027-01-04", "sitting 1 --on 2027-01-04"])
+}
+
+test "a nest is followed from its eggs to a banded bird" with scenarios {
+  with_pair(() => {
+    lay_three_eggs()
+    enter(["unhatched 1 --on 2027-01-15"])
+    expect output_of("hatch 1 1 --found --on 2027-01-16") == """
+      Entry 10: nest 1: egg 1 hatched on 2027-01-15..2027-01-16
+      Nest 1: shama M x F, sitting since 2027-01-04
+        3 laid: 2 incubating, 0 failed, 1 hatched
+        egg 1: laid 2027-01-02, hatched 2027-01-15..2027-01-16, band fits 2027-01-21..2027-01-22 (may fit 2027-01-20..2027-01-23)
+        egg 2: laid 2027-01-03, incubating, due 2027-01-15..2027-01-17 (possible 2027-01-15..2027-01-19)
+        egg 3: laid 2027-01-04, incubating, due 2027-01-15..2027-01-17 (possible 2027-01-15..2027-01-19)
+        Expecting 11-13 days of incubation, from this nest's hatchings.
+
+      """
+
+    enter(["hatch 1 2 --on 2027-01-17", "loss 1 2 --on 2027-01-18", "loss 1 3 --why infertile"])
+    enter(["band 1 1 jv-1", "close 1"])
+    expect output_of("nests 1") == """
+      Nest 1: shama M x F, 2027-01-01 to 2027-01-20
+        3 laid: 0 incubating, 1 failed, 2 hatched
+        egg 1: laid 2027-01-02, hatched 2027-01-15..2027-01-16, banded JV-1
+        egg 2: laid 2027-01-03, hatched 2027-01-17, chick lost 2027-01-18
+        egg 3: laid 2027-01-04, failed 2027-01-20 (infertile)
+
+      """
+
+    expect output_of("nests") == """
+      Nest  Species  Pair   Dates                     Eggs
+      1     shama    M x F  2027-01-01 to 2027-01-20  3 laid: 0 incubating, 1 failed, 2 hatched
+
+      """
+  })
+}
+
+test "a found chick's age is bounded by the records, and never guessed" with scenarios {
+  with_pair(() => {
+    lay_three_eggs()
+    expect run_command("hatch 1 1 --found --on 2027-01-12")
+      == refusal("that egg wasn't due yet, so say when it may have hatched, with --on FIRST..LAST")
+    expect run_command("hatch 1 1 --found --on 2027-01-15..2027-01-16").exit_code == 2
+    expect output_of("hatch 1 1 --found")
+      .contains("hatched 2027-01-13..2027-01-20, band may fit 2027-01-18..2027-01-27")
   })
 }
 

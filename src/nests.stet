@@ -6,7 +6,16 @@ import ./names { Band, SpeciesName }
 // A nest's number in the diary, or an egg's in its nest.
 pub type Number = Int where it >= 1
 
+// The lowest free number, so that one that was undone is used again.
+pub fn next_number<T>(numbered: Map<Number, T>) -> Number {
+  var number: Number = 1
+  while numbered.has(number) { number += 1 }
+  number
+}
+
 pub data Pair { father: Band, mother: Band }
+
+pub fn Pair.name(self) -> Text { "{@father} x {@mother}" }
 
 pub data Egg { laid: Span, fate: Fate }
 

@@ -19,6 +19,15 @@ pub type Command =
   | bird(band: Band, species: SpeciesName, BirdOptions)  // add a bought bird, or an ancestor
   | update(band: Band, BirdOptions)  // record what you've learned about a bird
   | gone(band: Band, OnDay)  // a bird died, was sold or was never yours
+  | nest(father: Band, mother: Band, OnDay)  // open a nest for a pair
+  | egg(nest: Number, OnDays)  // an egg was laid
+  | sitting(nest: Number, OnDay)  // the hen started to incubate
+  | unhatched(nest: Number, OnDay)  // the nest's remaining eggs hadn't hatched yet
+  | hatch(nest: Number, egg: Number, HatchOptions)  // an egg hatched
+  | loss(nest: Number, egg: Number, LossOptions)  // an egg failed, or its unbanded chick died
+  | band(nest: Number, egg: Number, band: Band, OnDay)  // band a chick, and add it to the tree
+  | close(nest: Number, OnDay)  // the nest is over, and its parents start to rest
+  | nests(nest: Number?)  // list the nests, or show one with its windows
   | limit(percent: Limit)  // set the relatedness limit, which starts at 12.5
   | log  // list every entry, with its number
   | undo(entry: Number)  // strike out a mistaken entry
@@ -61,3 +70,23 @@ pub data OnDay {
 }
 
 OnDay is cli.Cli { on as "--on DATE" }
+
+pub data OnDays {
+  on: Span?,  // the date, if it isn't today, or FIRST..LAST if you aren't sure
+}
+
+OnDays is cli.Cli { on as "--on DATE" }
+
+pub data HatchOptions {
+  on: Span?,    // the date, if it isn't today, or FIRST..LAST if you aren't sure
+  found: Bool,  // you found the chick on that date, and it may have hatched earlier
+} where not (found and on is some(days) and days.first != days.last), "--found takes a single date"
+
+HatchOptions is cli.Cli { on as "--on DATE" }
+
+pub data LossOptions {
+  on: Day?,    // the date, if it isn't today
+  why: Text?,  // such as infertile or broken
+}
+
+LossOptions is cli.Cli { on as "--on DATE" }

@@ -2,7 +2,8 @@
 // history and with each thing that's seen in the nest.
 import ./days { Day, Span, Wait, earlier_of, later_of }
 import ./diary { Diary }
-import ./nests { Egg, Nest, Pair }
+import ./entries { EggId }
+import ./nests { Egg, Nest, NestError, Pair }
 
 // One or two eggs could be a fluke.
 const eggs_to_learn_from = 3
@@ -58,6 +59,25 @@ pub fn hatch_window(diary: Diary, nest: Nest, egg: Egg) -> HatchWindow? {
     likely: if last_seen <= likely.last { starting_from(likely, last_seen) } else { possible },
     possible,
   }
+}
+
+pub data FoundEarly {}
+
+pub FoundEarly is Shown {
+  fn text(self) -> Text {
+    "that egg wasn't due yet, so say when it may have hatched, with --on FIRST..LAST"
+  }
+}
+
+// When a chick may have hatched, if it was found on this day.
+pub fn days_hatched(diary: Diary, id: EggId, found: Day) -> Span {
+  nest = diary.nest(id.nest)
+  egg = nest.egg(id.egg)
+  :incubating(last_seen) = egg.fate else fail NestError.not_incubating(id.egg)
+  if found < last_seen { fail NestError.too_early(:seen_unhatched, last_seen) }
+
+  earliest = egg.laid.first.plus(timing(diary, nest).possible.least)
+  Span.of(later_of(earliest, last_seen), found) else fail FoundEarly {}
 }
 
 // A span that's already over keeps its last day, to say when the egg was due.

@@ -3,6 +3,7 @@ import printf
 import /src/entries { EggId, Entry, Percent }
 import /src/family { Facts }
 import /src/journal { Journal }
+import /src/nests { Loss }
 
 pub fn all_entries(journal: Journal) -> Text {
   var text = ""
@@ -22,21 +23,23 @@ pub fn describe(entry: Entry) -> Text {
     :bird(band, species, facts) => "{species} {band} added{known_facts(facts)}"
     :update(band, facts) => "{band} updated{known_facts(facts)}"
     :gone(band, day) => "{band} gone on {day}"
-    :nest(number, pair, day) => "nest {number} opened for {pair.father} x {pair.mother} on {day}"
+    :nest(number, pair, day) => "nest {number} opened for {pair.name()} on {day}"
     :egg(id, days) => "{egg_name(id)} laid on {days}"
     :sitting(number, day) => "nest {number}: the hen started sitting on {day}"
     :unhatched(number, day) => "nest {number}: eggs still unhatched on {day}"
     :hatch(id, days) => "{egg_name(id)} hatched on {days}"
-    :loss(id, loss) => {
-      why = loss.why.map(words => " ({printf.replace_control_chars(words)})") else ""
-      "{egg_name(id)} lost on {loss.day}{why}"
-    }
+    :loss(id, loss) => "{egg_name(id)} lost on {loss_details(loss)}"
     :band(id, band, day) => "nest {id.nest}: chick {id.egg} banded {band} on {day}"
     :close(number, day) => "nest {number} closed on {day}"
   }
 }
 
 pub fn percent(amount: Percent) -> Text { "{amount.text().without_trailing_zeros()}%" }
+
+pub fn loss_details(loss: Loss) -> Text {
+  why = loss.why else return "{loss.day}"
+  "{loss.day} ({printf.replace_control_chars(why)})"
+}
 
 fn egg_name(id: EggId) -> Text { "nest {id.nest}: egg {id.egg}" }
 
