@@ -10,6 +10,7 @@ import ./entries { EggId, Entry }
 import ./nests { Loss, Pair, next_number }
 import ./options { Command, Options }
 import ./store
+import ./views/check_report
 import ./views/log
 import ./views/nest_report
 import ./windows
@@ -19,6 +20,7 @@ type Session { path: Path, today: Day }
 // Returns what to print.
 fn Session.run(self, command: Command) -> Text {
   match command {
+    :today(given) => check_report.day_checks(@diary(), given.on else @today)
     :species(name, given) => @record(_ => :species(name, given.timings()))
     :bird(band, species, given) => @record(_ => :bird(band, species, given.facts()))
     :update(band, given) => @record(_ => :update(band, given.facts()))

@@ -138,6 +138,27 @@ test "a found chick's age is bounded by the records, and never guessed" with sce
   })
 }
 
+test "today's checks go by the keeper's own date, with banding first" with scenarios {
+  with_pair(() => {
+    expect output_of("today") == "Nothing to check on 2027-01-20.\n"
+    lay_three_eggs()
+    enter(["hatch 1 2 --on 2027-01-15", "hatch 1 3 --on 2027-01-16", "nest M F"])
+    expect output_of("today") == """
+      Checks for 2027-01-20:
+        nest 1 (M x F), chick 2: BAND today; band fits 2027-01-20..2027-01-22
+        nest 1 (M x F), egg 1: overdue: candle it, or record its hatching or loss; due 2027-01-15..2027-01-17 (possible 2027-01-13..2027-01-19)
+        nest 2 (M x F): look for a new egg
+
+      Coming up:
+        nest 1 (M x F), chick 3: too young to band; band fits 2027-01-21..2027-01-23
+
+      """
+
+    expect output_of("today --on 2027-01-22")
+      .contains("chick 2: BAND NOW, tomorrow may be too late")
+  })
+}
+
 table Concurrent | arguments: Str {
   add_male       | "bird A shama --sex male"
   add_female     | "bird A shama --sex female --mother F"

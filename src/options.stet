@@ -15,6 +15,7 @@ pub data Options {
 pub Options is cli.Cli { diary as "--diary FILE", command as "COMMAND" }
 
 pub type Command =
+  | today(OnDay)  // print the day's checks
   | species(name: SpeciesName, SpeciesOptions)  // add a species, or replace its timings
   | bird(band: Band, species: SpeciesName, BirdOptions)  // add a bought bird, or an ancestor
   | update(band: Band, BirdOptions)  // record what you've learned about a bird

@@ -52,13 +52,13 @@ fn fate(diary: Diary, nest: Nest, egg: Egg) -> Text {
   }
 }
 
-fn hatch_dates(diary: Diary, nest: Nest, egg: Egg) -> Text {
+internal fn hatch_dates(diary: Diary, nest: Nest, egg: Egg) -> Text {
   window = windows.hatch_window(diary, nest, egg) else panic("the egg is incubating")
   if window.likely == window.possible { return "due {window.likely}" }
   "due {window.likely} (possible {window.possible})"
 }
 
-fn band_dates(diary: Diary, nest: Nest, chick: Chick) -> Text {
+internal fn band_dates(diary: Diary, nest: Nest, chick: Chick) -> Text {
   ages = diary.timings(nest.species).band_age
   possible = chick.hatched.after(ages)
   sure = chick.hatched.surely_after(ages) else return "band may fit {possible}"
