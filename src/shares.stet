@@ -1,0 +1,48 @@
+// A share of a bird's genes. Each generation halves it, so it's an exact fraction over a power of
+// two, and no rounding can bring a pair under the limit however deep the tree is.
+import big { Nat }
+import ./entries { Limit, Percent }
+
+// How many of a Percent's units make 100%.
+const units_in_whole: u64 = 1_000_000
+
+pub type Share { numerator: Nat, halvings: Size }
+
+pub fn Share.zero() -> Share { Share { numerator: Nat.zero(), halvings: 0 } }
+
+pub fn Share.whole() -> Share { Share { numerator: Nat.from_u64(1), halvings: 0 } }
+
+pub fn Share.is_zero(self) -> Bool { @numerator.is_zero() }
+
+pub fn Share.half(self) -> Share { Share { ..self, halvings: @halvings + 1 } }
+
+pub fn Share.plus(self, other: Share) -> Share {
+  halvings = max(@halvings, other.halvings)
+  Share { numerator: @scaled_to(halvings).add(other.scaled_to(halvings)), halvings }
+}
+
+// Returns -1, 0 or 1 as this share is less than, equal to or more than the other.
+pub fn Share.compare(self, other: Share) -> Int {
+  halvings = max(@halvings, other.halvings)
+  @scaled_to(halvings).compare(other.scaled_to(halvings))
+}
+
+fn Share.scaled_to(self, halvings: Size) -> Nat { @numerator.shl(halvings - @halvings) }
+
+pub spec fn Share.exceeds(self, limit: Limit) -> Bool {
+  @numerator.value() * 100 * 10_000 > limit.units * big.power(2, @halvings)
+}
+
+pub fn Share.is_above(self, limit: Limit) -> Bool {
+  claim result == @exceeds(limit)
+
+  @units_before_halving().compare(Nat.from_u64(u64(limit.units)).shl(@halvings)) > 0
+}
+
+// Rounds down, so that "at least" stays true.
+pub fn Share.percent(self) -> Percent {
+  units = @units_before_halving().shr(@halvings).to_u64() else panic("a share is at most 200%")
+  Percent.units(Int(units))
+}
+
+fn Share.units_before_halving(self) -> Nat { @numerator.mul(Nat.from_u64(units_in_whole)) }
