@@ -15,6 +15,8 @@ pub fn next_number<T>(numbered: Map<Number, T>) -> Number {
 
 pub data Pair { father: Band, mother: Band }
 
+pub fn Pair.has(self, band: Band) -> Bool { @father == band or @mother == band }
+
 pub fn Pair.name(self) -> Text { "{@father} x {@mother}" }
 
 pub data Egg { laid: Span, fate: Fate }

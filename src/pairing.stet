@@ -1,0 +1,100 @@
+// Which birds to pair next.
+import ./days { Day, later_of }
+import ./diary { Diary }
+import ./family { Sex }
+import ./names { Band, SpeciesName }
+import ./nests { Number, Pair }
+import ./pedigree { Pedigree, Relatedness }
+
+// `resting_since` is when the bird's latest nest was closed, or none if it has never had one.
+pub type Status =
+  | ready(resting_since: Day?)
+  | gone(Day)
+  | nesting(Number)
+  | resting(ready_on: Day)
+  | young(adult_on: Day)
+  | sex_unknown
+
+pub fn status(diary: Diary, band: Band, day: Day) -> Status {
+  bird = diary.family.member(band)
+  if bird.gone is some(since) { return :gone(since) }
+
+  var resting_since: Day? = none
+  for number, nest in diary.nests {
+    if not nest.pair.has(band) { continue }
+    closed = nest.closed else return :nesting(number)
+    resting_since = later_of(closed, resting_since else closed)
+  }
+
+  timings = diary.timings(bird.species)
+  if resting_since is some(since) and day < since.plus(timings.rest) {
+    return :resting(since.plus(timings.rest))
+  }
+
+  if bird.facts.hatched is some(hatched) and day < hatched.last.plus(timings.adult_age) {
+    return :young(hatched.last.plus(timings.adult_age))
+  }
+
+  if bird.facts.sex is none { :sex_unknown } else { :ready(resting_since) }
+}
+
+// `resting_since` is that of the bird who has had less rest.
+pub data Candidate { pair: Pair, relatedness: Relatedness, resting_since: Day? }
+
+// Every pair of ready birds is in one of these lists. The first two have the best pair first.
+pub data Advice {
+  recommended: List<Candidate> = [],
+  parent_unknown: List<Candidate> = [],
+  too_related: List<Pair> = [],
+}
+
+pub fn advise(diary: Diary, species: SpeciesName, day: Day) -> Advice {
+  var tree = Pedigree.new(diary.family), advice = Advice {}
+  hens = ready_birds(diary, species, :female, day)
+  for cock in ready_birds(diary, species, :male, day) {
+    for hen in hens {
+      pair = Pair { father: cock.band, mother: hen.band }
+      relatedness = tree.relatedness(cock.band, hen.band)
+      resting_since = [cock.resting_since, hen.resting_since].filter_map(since => since).max()
+      if relatedness.at_least.is_above(diary.limit) {
+        advice.too_related.push(pair)
+      } else if cock.has_known_parents and hen.has_known_parents {
+        advice.recommended.push(Candidate { pair, relatedness, resting_since })
+      } else {
+        advice.parent_unknown.push(Candidate { pair, relatedness, resting_since })
+      }
+    }
+  }
+
+  advice.recommended.sort_with(is_better)
+  advice.parent_unknown.sort_with(is_better)
+  advice
+}
+
+type ReadyBird { band: Band, resting_since: Day?, has_known_parents: Bool }
+
+fn ready_birds(diary: Diary, species: SpeciesName, sex: Sex, day: Day) -> List<ReadyBird> {
+  var ready = List<ReadyBird>()
+  for band, bird in diary.family.birds {
+    if bird.species != species or bird.facts.sex != sex { continue }
+    if status(diary, band, day) is :ready(resting_since) {
+      has_known_parents = bird.facts.father is not none and bird.facts.mother is not none
+      ready.push(ReadyBird { band, resting_since, has_known_parents })
+    }
+  }
+
+  ready
+}
+
+// The less related pair is better, then the longer rested, and then the one with the fuller tree.
+fn is_better(a: Candidate, b: Candidate) -> Bool {
+  order = a.relatedness.at_least.compare(b.relatedness.at_least)
+  if order != 0 { return order < 0 }
+
+  match (a.resting_since, b.resting_since) {
+    (none, some(_)) => true
+    (some(_), none) => false
+    (some(a_since), some(b_since)) if a_since != b_since => a_since < b_since
+    else => a.relatedness.known_generations > b.relatedness.known_generations
+  }
+}
