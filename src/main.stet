@@ -8,11 +8,12 @@ import ./days { Day, Span }
 import ./diary { Diary }
 import ./entries { EggId, Entry }
 import ./nests { Loss, Pair, next_number }
-import ./options { Command, Options }
+import ./options { Command, Options, PairsOptions }
 import ./store
 import ./views/check_report
 import ./views/log
 import ./views/nest_report
+import ./views/pair_report { Question }
 import ./windows
 
 type Session { path: Path, today: Day }
@@ -45,6 +46,9 @@ fn Session.run(self, command: Command) -> Text {
     :close(nest, given) => @record(_ => :close(nest, given.on else @today))
     :nests(none) => nest_report.all_nests(@diary())
     :nests(some(nest)) => nest_report.one_nest(@diary(), nest)
+    :pairs(PairsOptions { on, species, bird, top }) =>
+      pair_report.all_advice(@diary(), Question { day: on else @today, species, bird, top })
+    :related(one, other) => pair_report.comparison(@diary(), one, other)
     :limit(limit) => @record(_ => :limit(limit))
     :log => log.all_entries(store.load(@path))
     :undo(number) => {
@@ -58,9 +62,17 @@ fn Session.diary(self) -> Diary { store.load(@path).replay() }
 
 fn Session.record<E>(self, write: pure fn(Diary) -> Entry fails E) -> Text {
   change = store.change(@path, journal => journal.add(@today, write))
-  receipt = "Entry {change.number}: {log.describe(change.entry)}\n"
-  nest = change.entry.nest_number() else return receipt
-  receipt + nest_report.one_nest(change.diary, nest)
+  var receipt = "Entry {change.number}: {log.describe(change.entry)}\n"
+  if change.entry.nest_number() is some(nest) {
+    receipt += nest_report.one_nest(change.diary, nest)
+  }
+
+  // The diary records any pairing, but a close one shouldn't pass unnoticed.
+  if change.entry is :nest(_, pair, _) {
+    receipt += pair_report.comparison(change.diary, pair.father, pair.mother)
+  }
+
+  receipt
 }
 
 // The keeper's own date. At dawn in Java, it's still yesterday in UTC.

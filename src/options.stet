@@ -29,6 +29,8 @@ pub type Command =
   | band(nest: Number, egg: Number, band: Band, OnDay)  // band a chick, and add it to the tree
   | close(nest: Number, OnDay)  // the nest is over, and its parents start to rest
   | nests(nest: Number?)  // list the nests, or show one with its windows
+  | pairs(PairsOptions)  // rank future pairs by relatedness and time rested
+  | related(band: Band, other: Band)  // show how closely two birds are related
   | limit(percent: Limit)  // set the relatedness limit, which starts at 12.5
   | log  // list every entry, with its number
   | undo(entry: Number)  // strike out a mistaken entry
@@ -91,3 +93,16 @@ pub data LossOptions {
 }
 
 LossOptions is cli.Cli { on as "--on DATE" }
+
+pub data PairsOptions {
+  on: Day?,               // the date of the pairing, if it isn't today
+  species: SpeciesName?,  // only this species
+  bird: Band?,            // only this bird's pairs
+  top: Rows = 10,         // how many pairs to show in each list
+} where species is none or bird is none, "give --species or --bird, but not both"
+
+pub type Rows = Size where it >= 1
+
+PairsOptions is cli.Cli {
+  on as "--on DATE", species as "--species NAME", bird as "--bird BAND"
+}
