@@ -11,6 +11,7 @@ import ./nests { Loss, Pair, next_number }
 import ./options { Command, Options, PairsOptions }
 import ./store
 import ./views/check_report
+import ./views/family_report
 import ./views/log
 import ./views/nest_report
 import ./views/pair_report { Question }
@@ -46,6 +47,8 @@ fn Session.run(self, command: Command) -> Text {
     :close(nest, given) => @record(_ => :close(nest, given.on else @today))
     :nests(none) => nest_report.all_nests(@diary())
     :nests(some(nest)) => nest_report.one_nest(@diary(), nest)
+    :birds => family_report.all_birds(@diary(), @today)
+    :tree(band) => family_report.ancestors(@diary().family, band)
     :pairs(PairsOptions { on, species, bird, top }) =>
       pair_report.all_advice(@diary(), Question { day: on else @today, species, bird, top })
     :related(one, other) => pair_report.comparison(@diary(), one, other)

@@ -221,6 +221,36 @@ test "relatedness is a lower bound or unknown, and a close pairing is flagged" w
   })
 }
 
+test "a banded chick is listed with its parents, and all that's unknown says so" with scenarios {
+  with_pair(() => {
+    lay_three_eggs()
+    enter(["hatch 1 1 --on 2027-01-15", "band 1 1 C", "gone M"])
+    expect output_of("birds") == """
+      Band  Species  Sex      Hatched     Father   Mother   Status
+      M     shama    male     unknown     unknown  unknown  gone since 2027-01-20
+      F     shama    female   unknown     unknown  unknown  busy with nest 1
+      C     shama    unknown  2027-01-15  M        F        young, adult on 2027-11-11
+
+      """
+  })
+}
+
+test "every line of a tree ends in unknown" with scenarios {
+  with_pair(() => {
+    enter(["bird B shama --sex female --father M", "bird C shama --father M --mother B"])
+    expect output_of("tree C") == """
+      C (shama)
+        father: M
+          father: unknown
+          mother: unknown
+        mother: B
+          father: M (see above)
+          mother: unknown
+
+      """
+  })
+}
+
 table Concurrent | arguments: Str {
   add_male       | "bird A shama --sex male"
   add_female     | "bird A shama --sex female --mother F"

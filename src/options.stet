@@ -29,6 +29,8 @@ pub type Command =
   | band(nest: Number, egg: Number, band: Band, OnDay)  // band a chick, and add it to the tree
   | close(nest: Number, OnDay)  // the nest is over, and its parents start to rest
   | nests(nest: Number?)  // list the nests, or show one with its windows
+  | birds  // list the birds
+  | tree(band: Band)  // show a bird's ancestors
   | pairs(PairsOptions)  // rank future pairs by relatedness and time rested
   | related(band: Band, other: Band)  // show how closely two birds are related
   | limit(percent: Limit)  // set the relatedness limit, which starts at 12.5
