@@ -49,7 +49,7 @@ pub fn Diary.apply(edit self, entry: Entry) {
       @check_species(species)
       @family.add(band, species, facts)
     }
-    :update(band, facts) => @family.update(band, facts)
+    :update(band, facts) => @update_bird(band, facts)
     :gone(band, day) => @family.mark_gone(band, day)
     :nest(number, pair, day) => @open_nest(number, pair, day)
     :egg(id, laid) => @change_nest(id.nest, nest => nest.lay(id.egg, laid))
@@ -60,6 +60,14 @@ pub fn Diary.apply(edit self, entry: Entry) {
     :band(id, band, day) => @band_chick(id, band, day)
     :close(number, day) => @change_nest(number, nest => nest.close(day))
   }
+}
+
+fn Diary.update_bird(edit self, band: Band, news: Facts) {
+  if @family.bird(band).is_resexed_by(news) and @nests.any((_, nest) => nest.pair.has(band)) {
+    fail FamilyError.has_bred(band)
+  }
+
+  @family.update(band, news)
 }
 
 fn Diary.change_nest<E>(edit self, number: Number, change: fn(edit Nest) fails E) {

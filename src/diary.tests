@@ -20,6 +20,11 @@ test "a chick can't take another bird's band" {
   expect diary == diary_with_chick()
 }
 
+test "a bird's sex can't change once it has a nest" {
+  var diary = diary_with_chick()
+  expect diary.apply(:update(band("M"), Facts { sex: :female })) fails FamilyError.has_bred(_)
+}
+
 test "a bird needs a recorded species" {
   expect diary_with([
     :bird(band("B"), species_name("bulbul"), Facts {}),

@@ -17,23 +17,15 @@ pub data Bird { species: SpeciesName, facts: Facts, gone: Day? = none }
 pub type Family { pub readonly birds: Map<Band, Bird> = Map() }
   // A band stays with its bird for good, even once the bird has gone.
   claim every method {
-    every band, was in old @birds { @birds.get(band) is some(now) and is_same_bird(was, now) }
+    every band, was in old @birds { @birds.get(band) is some(now) and now.species == was.species }
   }
-
-spec fn is_same_bird(was: Bird, now: Bird) -> Bool {
-  now.species == was.species
-    and (was.facts.sex is none or now.facts.sex == was.facts.sex)
-    and (was.facts.hatched is none or now.facts.hatched == was.facts.hatched)
-    and (was.facts.father is none or now.facts.father == was.facts.father)
-    and (was.facts.mother is none or now.facts.mother == was.facts.mother)
-}
 
 pub type FamilyError =
   | no_such_bird(Band)
   | band_taken(Band)
   | wrong_sex(Band, Sex)
   | wrong_species(Band, SpeciesName)
-  | already_known(Band)
+  | has_bred(Band)
   | own_ancestor(Band)
   | gone(Band, Day)
 
@@ -44,7 +36,7 @@ pub FamilyError is Shown {
       :band_taken(band) => "band {band} already belongs to a bird"
       :wrong_sex(band, needed) => "{band} isn't recorded as a {needed.name}"
       :wrong_species(band, needed) => "{band} isn't a {needed}"
-      :already_known(band) => "that contradicts what's recorded for {band}; undo that entry first"
+      :has_bred(band) => "{band} is recorded as a parent, so its sex can't change"
       :own_ancestor(band) => "that would make {band} its own ancestor"
       :gone(band, day) => "{band} has been gone since {day}"
     }
@@ -52,6 +44,10 @@ pub FamilyError is Shown {
 }
 
 pub fn Facts.parents(self) -> List<Band> { [@father, @mother].filter_map(parent => parent) }
+
+pub fn Bird.is_resexed_by(self, news: Facts) -> Bool {
+  @facts.sex is some(was) and news.sex is some(now) and was != now
+}
 
 pub fn Family.new() -> Family { Family {} }
 
@@ -85,26 +81,24 @@ pub fn Family.add(edit self, band: Band, species: SpeciesName, facts: Facts) {
   @birds[band] = Bird { species, facts }
 }
 
-// Fills in facts that were unknown.
+// Adds or corrects the facts that are given, and keeps the others.
 pub fn Family.update(edit self, band: Band, news: Facts) {
   bird = @bird(band)
+  if bird.is_resexed_by(news) and @birds.any((_, other) => other.facts.parents().has(band)) {
+    fail FamilyError.has_bred(band)
+  }
+
   @check_parents(news, bird.species)
   if @with_ancestors(news.parents()).has(band) { fail FamilyError.own_ancestor(band) }
 
   facts = Facts {
-    sex: fill_in(band, bird.facts.sex, news.sex),
-    hatched: fill_in(band, bird.facts.hatched, news.hatched),
-    father: fill_in(band, bird.facts.father, news.father),
-    mother: fill_in(band, bird.facts.mother, news.mother),
+    sex: news.sex else bird.facts.sex,
+    hatched: news.hatched else bird.facts.hatched,
+    father: news.father else bird.facts.father,
+    mother: news.mother else bird.facts.mother,
   }
 
   @birds[band] = Bird { ..bird, facts }
-}
-
-fn fill_in<T: Equal + Copy>(band: Band, known: T?, news: T?) -> T? {
-  if known is none { return news }
-  if news is not none and news != known { fail FamilyError.already_known(band) }
-  known
 }
 
 // The bird died or left the keeper's care. It stays in the tree as an ancestor.

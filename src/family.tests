@@ -26,12 +26,17 @@ test "a parent is a recorded bird of the right sex and species" {
   }) fails :wrong_species(_, _)
 }
 
-test "an update fills in what's unknown, and overwrites nothing" {
+test "an update adds or corrects the facts that it gives" {
   var family = three_generations()
   family.update(band("D"), Facts { sex: :female, hatched: on(3), mother: band("B") })
-  expect family.update(band("D"), Facts { father: band("A") }) fails :already_known(_)
+  family.update(band("D"), Facts { sex: :male, father: band("A") })
   expect family.bird(band("D")).facts
-    == Facts { sex: :female, hatched: on(3), father: band("C"), mother: band("B") }
+    == Facts { sex: :male, hatched: on(3), father: band("A"), mother: band("B") }
+}
+
+test "a parent's sex can't change" {
+  var family = three_generations()
+  expect family.update(band("C"), Facts { sex: :female }) fails :has_bred(_)
 }
 
 test "no bird becomes its own ancestor" {

@@ -18,7 +18,7 @@ pub type Command =
   | today(OnDay)  // print the day's checks
   | species(name: SpeciesName, SpeciesOptions)  // add a species, or replace its timings
   | bird(band: Band, species: SpeciesName, BirdOptions)  // add a bought bird, or an ancestor
-  | update(band: Band, BirdOptions)  // record what you've learned about a bird
+  | update(band: Band, BirdOptions)  // add or correct a bird's sex, age or parents
   | gone(band: Band, OnDay)  // a bird died, was sold or was never yours
   | nest(father: Band, mother: Band, OnDay)  // open a nest for a pair
   | egg(nest: Number, OnDays)  // an egg was laid
