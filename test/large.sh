@@ -1,0 +1,55 @@
+#!/bin/sh
+# Runs the commands on a lifetime's diary: 30 generations, each with 100 nests of 4 banded chicks.
+set -eu
+
+awk '
+function entry(kind, values) {
+  gsub(/`/, "\"", values)
+  printf "%s{\"entry\":{\"%s\":[%s]}}\n", count++ ? "," : "", kind, values
+}
+function band(year, bird) { return "`" year "-" bird "`" }
+function sex(bird) { return "{`sex`:`" (bird % 2 ? "female" : "male") "`}" }
+function date(year, day) { return "`" year "-" day "`" }
+BEGIN {
+  print "{\"lines\":["
+  entry("species", "`shama`,{`incubation`:`11-15`,`band_age`:`5-7`,`rest`:30,`adult_age`:300}")
+  for (bird = 0; bird < 400; bird++) entry("bird", band(1990, bird) ",`shama`," sex(bird))
+  for (year = 1991; year <= 2020; year++) {
+    for (cage = 0; cage < 100; cage++) {
+      father = band(year - 1, 4 * cage)
+      mother = band(year - 1, 4 * ((cage * 37 + year) % 100) + 1)
+      entry("nest", ++nest ",{`father`:" father ",`mother`:" mother "}," date(year, "03-01"))
+      for (egg = 1; egg <= 4; egg++) {
+        id = "{`nest`:" nest ",`egg`:" egg "}"
+        bird = 4 * cage + egg - 1
+        entry("egg", id "," date(year, "03-0" egg))
+        entry("hatch", id "," date(year, "03-16"))
+        entry("band", id "," band(year, bird) "," date(year, "03-22"))
+        entry("update", band(year, bird) "," sex(bird))
+      }
+      entry("close", nest "," date(year, "04-15"))
+    }
+    for (bird = 0; bird < 400; bird++) entry("gone", band(year - 1, bird) "," date(year, "06-01"))
+  }
+  print "]}"
+}' > songbird-diary.json
+
+# Runs a command, and looks for the text in what it prints.
+expect_text() {
+  text=$1
+  shift
+  "$PROGRAM" "$@" > out
+  grep -qF -- "$text" out || { echo "$*: expected '$text', but got: $(head out)"; exit 1; }
+}
+
+expect_text 'Nothing to check' today
+expect_text '4 laid: 0 incubating, 0 failed, 4 hatched' nests
+expect_text '2020-399' birds
+expect_text 'father: 1990-0' tree 2020-0
+expect_text 'ABOVE the limit' related 2020-0 2020-1
+expect_text 'Entry 66402' limit 50
+expect_text 'unknown from 31 generations back' pairs
+expect_text 'nest 3001 opened' nest 2020-0 2020-5
+expect_text 'look for a new egg' today
+expect_text 'Undid entry 66403' undo 66403
+expect_text '66403. (undone)' log
