@@ -1,6 +1,7 @@
 // What the keeper has to look at on a given day.
 import ./days { Day, Span, Wait }
 import ./diary { Diary }
+import ./entries { Timings }
 import ./nests { Egg, Nest, Number }
 import ./windows { HatchWindow }
 
@@ -22,13 +23,55 @@ pub table Task     | is_due: Bool {
 
 pub data Check { task: Task, nest: Number, egg: Number? = none }
 
+// Whether the egg's chick is alive and unbanded, and could be of an age at which a band fits.
+spec fn band_could_fit(egg: Egg, ages: Wait, today: Day) -> Bool {
+  egg.fate is :hatched(chick) and chick.state is :unbanded and any age in ages.least..=ages.most {
+    chick.hatched.first.number <= today.number - age <= chick.hatched.last.number
+  }
+}
+
+// This goes by the species, whatever has been learned. An egg that was seen whole on a later day,
+// as it can be when the keeper asks about the past, hadn't hatched.
+spec fn could_have_hatched(egg: Egg, incubation: Wait, today: Day) -> Bool {
+  egg.fate is :incubating(last_seen)
+    and last_seen <= today
+    and today.number - egg.laid.first.number >= incubation.least
+}
+
+spec fn is_enough(task: Task, egg: Egg, timings: Timings, today: Day) -> Bool {
+  if band_could_fit(egg, timings.band_age, today) {
+    task is :band_last_chance | :band_now | :band_may_fit and task.is_due
+  } else {
+    task.is_due
+  }
+}
+
+spec fn needs_a_look(egg: Egg, timings: Timings, today: Day) -> Bool {
+  band_could_fit(egg, timings.band_age, today) or could_have_hatched(egg, timings.incubation, today)
+}
+
+spec fn covers(found: [Check], diary: Diary, number: Number, nest: Nest, today: Day) -> Bool {
+  every egg_number, egg in nest.eggs {
+    if diary.species.get(nest.species) is some(timings) and needs_a_look(egg, timings, today) {
+      any one in found {
+        one.nest == number and one.egg == egg_number and is_enough(one.task, egg, timings, today)
+      }
+    }
+  }
+}
+
 pub fn checks(diary: Diary, today: Day) -> List<Check> {
+  // No chick misses a day on which its band could fit, and no egg hatches unwatched.
+  claim every number, nest in diary.nests { covers(result, diary, number, nest, today) }
+
   var all = List<Check>()
   for number, nest in diary.nests { all += nest_checks(diary, number, nest, today) }
   all.sorted_by(found => (Int(found.task), found.nest, found.egg else 0))
 }
 
 fn nest_checks(diary: Diary, number: Number, nest: Nest, today: Day) -> List<Check> {
+  claim covers(result, diary, number, nest, today)
+
   var found = List<Check>()
   for egg_number, egg in nest.eggs {
     if egg_task(diary, nest, egg, today) is some(task) {
@@ -49,6 +92,10 @@ fn nest_checks(diary: Diary, number: Number, nest: Nest, today: Day) -> List<Che
 }
 
 fn egg_task(diary: Diary, nest: Nest, egg: Egg, today: Day) -> Task? {
+  claim if diary.species.get(nest.species) is some(timings) and needs_a_look(egg, timings, today) {
+    result is some(chosen) and is_enough(chosen, egg, timings, today)
+  }
+
   match egg.fate {
     :incubating(_) => hatch_task(try windows.hatch_window(diary, nest, egg), today)
     :hatched(chick) if chick.state is :unbanded => {
