@@ -15,7 +15,21 @@ pub type Status =
   | young(adult_on: Day)
   | sex_unknown
 
+// Whether the keeper still has the bird, and each nest that it has had was closed a full rest ago.
+spec fn is_rested(diary: Diary, band: Band, day: Day) -> Bool {
+  diary.family.birds.get(band) is some(bird)
+    and bird.gone is none
+    and diary.species.get(bird.species) is some(timings)
+    and every _, nest in diary.nests {
+      if nest.pair.father == band or nest.pair.mother == band {
+        nest.closed is some(closed) and day.number - closed.number >= timings.rest
+      }
+    }
+}
+
 pub fn status(diary: Diary, band: Band, day: Day) -> Status {
+  claim if result is :ready(_) { is_rested(diary, band, day) }
+
   bird = diary.family.member(band)
   if bird.gone is some(since) { return :gone(since) }
 
@@ -48,7 +62,28 @@ pub data Advice {
   too_related: List<Pair> = [],
 }
 
+spec fn is_allowed(diary: Diary, found: Candidate, day: Day) -> Bool {
+  not found.relatedness.at_least.exceeds(diary.limit)
+    and is_rested(diary, found.pair.father, day)
+    and is_rested(diary, found.pair.mother, day)
+}
+
+spec fn has_both_parents(diary: Diary, band: Band) -> Bool {
+  diary.family.birds.get(band) is some(bird)
+    and bird.facts.father is not none
+    and bird.facts.mother is not none
+}
+
 pub fn advise(diary: Diary, species: SpeciesName, day: Day) -> Advice {
+  // No pair that's above the limit or still resting is ranked in either list.
+  claim every found in result.recommended { is_allowed(diary, found, day) }
+  claim every found in result.parent_unknown { is_allowed(diary, found, day) }
+
+  // A bird with an unknown parent is never recommended.
+  claim every found in result.recommended {
+    has_both_parents(diary, found.pair.father) and has_both_parents(diary, found.pair.mother)
+  }
+
   var tree = Pedigree.new(diary.family), advice = Advice {}
   hens = ready_birds(diary, species, :female, day)
   for cock in ready_birds(diary, species, :male, day) {
@@ -74,6 +109,11 @@ pub fn advise(diary: Diary, species: SpeciesName, day: Day) -> Advice {
 type ReadyBird { band: Band, resting_since: Day?, has_known_parents: Bool }
 
 fn ready_birds(diary: Diary, species: SpeciesName, sex: Sex, day: Day) -> List<ReadyBird> {
+  claim every found in result {
+    is_rested(diary, found.band, day)
+      and found.has_known_parents == has_both_parents(diary, found.band)
+  }
+
   var ready = List<ReadyBird>()
   for band, bird in diary.family.birds {
     if bird.species != species or bird.facts.sex != sex { continue }
