@@ -13,6 +13,19 @@ pub type Diary {
   pub readonly family: Family,
   pub readonly nests: Map<Number, Nest> = Map(),
 }
+  // Every banded chick is in the family tree.
+  claim every id: EggId {
+    if band_on(@nests, id) is some(band) { @family.birds.has(band) }
+  }
+
+  // No two chicks wear the same band.
+  claim every one: EggId, other: EggId {
+    if band_on(@nests, one) is some(band) and band_on(@nests, other) == band { one == other }
+  }
+
+spec fn band_on(all: Map<Number, Nest>, id: EggId) -> Band? {
+  (try all.get(id.nest)).band_on(id.egg)
+}
 
 pub type DiaryError = no_such_species(SpeciesName) | no_such_nest(Number) | nest_exists(Number)
 

@@ -122,6 +122,11 @@ pub fn Nest.egg(self, number: Number) -> read Egg {
   @eggs.get(number) else fail NestError.no_such_egg(number)
 }
 
+pub spec fn Nest.band_on(self, number: Number) -> Band? {
+  :hatched(Chick { state: :banded(band), .. }) = (try @eggs.get(number)).fate else return none
+  band
+}
+
 pub fn Nest.lay(edit self, number: Number, laid: Span) {
   @check_open(laid.first)
   if @eggs.has(number) { fail NestError.egg_exists(number) }
