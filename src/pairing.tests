@@ -92,3 +92,38 @@ test "species aren't mixed" {
   expect names_of(advise(diary, shama(), day(0)).parent_unknown) == ["M x F"]
   expect advise(diary, bulbul, day(0)) == Advice {}
 }
+
+// A chick of M or N, and of F or G, which may have had a nest with a parent.
+data Youngster { sex: Sex, is_of_m: Bool, is_of_f: Bool, history: History }
+type History = never_bred | nesting | closed(Near)
+type Near = Int where 68 <= it <= 72
+
+fn diary_of(youngsters: [Youngster]) -> Diary {
+  var diary = diary_with([bought("N", :male), bought("G", :female)])
+  for at, young in youngsters {
+    father = if young.is_of_m { "M" } else { "N" }
+    diary.apply(bred("{at}", young.sex, father, if young.is_of_f { "F" } else { "G" }))
+    if young.history is :never_bred { continue }
+
+    mates = if young.sex is :male { pair("{at}", "F") } else { pair("M", "{at}") }
+    diary.apply(:nest(at + 1, mates, day(0)))
+    if young.history is :closed(closed) { diary.apply(:close(at + 1, day(closed))) }
+  }
+
+  diary
+}
+
+test "exactly the rested pairs that share no parent are recommended" (youngsters: [Youngster; 8]) {
+  var expected = List<Text>()
+  for a, cock in youngsters {
+    for b, hen in youngsters {
+      if cock.sex is not :male or hen.sex is not :female { continue }
+      if cock.is_of_m == hen.is_of_m or cock.is_of_f == hen.is_of_f { continue }
+      if [cock, hen].all(young => young.history is :never_bred | :closed(68..=70)) {
+        expected.push("{a} x {b}")
+      }
+    }
+  }
+
+  expect recommended(diary_of(youngsters), 100).sorted() == expected.sorted()
+}
