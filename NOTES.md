@@ -14,3 +14,21 @@
 5. A bird that's still nesting or resting is never recommended.
 6. Unknown ancestry is always shown as unknown, and never as unrelated.
 7. Nothing that I've recorded is lost, even if the power fails or two commands run at once.
+
+## Other rules
+- Bands ignore case, and a space is the same as a hyphen. They're ASCII, unique across species, and never reused. Species' names are compared in the same way.
+- A record is refused if it's in the future or contradicts its nest's other records, and never for being earlier or later than expected.
+- Incubation counts from the later of an egg's laying and the hen's sitting. If no sitting is recorded, it may have started on any day up to the last egg.
+- A pair's own timing replaces its species' as the likely window once three of its eggs have incubations known to the day. After one egg hatches, its nestmates are expected to take as long, give or take a day.
+- Learning never delays a check: eggs are watched from the earliest day that the species or the pair allows.
+- `--found` dates a hatching from the later of the egg's earliest possible day and when it was last seen whole. If the egg wasn't due yet, the keeper has to give the days.
+- A chick hatches at age 0. One that dies still counts as a hatched egg.
+- A chick that missed its band stays in the checks until its nest is closed, and can still be banded afterward.
+- The checks ask for a new egg while an open nest is empty, and for two days after each egg.
+- Any male and female of one species can be given a nest, even if they're related, resting or in another nest. Opening it prints their relatedness.
+- Pairs rank by known relatedness, then by the rest of the less rested bird, then by how complete their trees are. A bird with no nest on record counts as the most rested.
+- Birds that are unsexed or under their species' adult age aren't paired. One with no hatch date counts as adult.
+- A bird's sex can be corrected until it has a nest or a chick.
+- New timings for a species apply to its existing nests and birds too.
+- `today --on` and `pairs --on` use every record, even for a date in the past.
+- A report on a missing diary is an error, so that a run in the wrong folder can't say that there's nothing to check.
