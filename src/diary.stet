@@ -3,7 +3,7 @@ import ./days { Day }
 import ./entries { EggId, Entry, Limit, Timings }
 import ./family { Facts, Family, FamilyError }
 import ./names { Band, SpeciesName }
-import ./nests { Nest, Number, Pair }
+import ./nests { Nest, Number, Pair, keeps_eggs }
 
 const first_cousins: Limit = 12.5
 
@@ -55,6 +55,9 @@ pub fn Diary.timings(self, name: SpeciesName) -> Timings {
 }
 
 pub fn Diary.apply(edit self, entry: Entry) {
+  // No entry loses a nest or any of its eggs.
+  claim every kept, was in old @nests { @nests.get(kept) is some(now) and keeps_eggs(was, now) }
+
   match entry {
     :species(name, timings) => @species[name] = timings
     :limit(limit) => @limit = limit

@@ -44,11 +44,13 @@ pub type Nest {
   }
 
   // No egg disappears, and none has two endings.
-  claim every method {
-    every number, was in old @eggs {
-      @eggs.get(number) is some(now) and now.laid == was.laid and can_become(was.fate, now.fate)
-    }
+  claim every method { keeps_eggs(old self, self) }
+
+pub spec fn keeps_eggs(before: Nest, after: Nest) -> Bool {
+  every number, was in before.eggs {
+    after.eggs.get(number) is some(now) and now.laid == was.laid and can_become(was.fate, now.fate)
   }
+}
 
 spec fn can_become(was: Fate, now: Fate) -> Bool {
   match was {
@@ -143,6 +145,8 @@ pub fn Nest.start_sitting(edit self, day: Day) {
 
 // The keeper looked, and none of the incubating eggs had hatched yet.
 pub fn Nest.see_unhatched(edit self, day: Day) {
+  claim every any_egg: Number { @band_on(any_egg) == (old self).band_on(any_egg) }
+
   if not @eggs.any((_, egg) => egg.fate is :incubating(_) and egg.laid.first <= day) {
     fail NestError.nothing_incubating
   }
