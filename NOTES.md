@@ -21,7 +21,7 @@
 - Incubation counts from the later of an egg's laying and the hen's sitting. If no sitting is recorded, it may have started on any day up to the last egg.
 - A pair's own timing replaces its species' as the likely window once three of its eggs have incubations known to the day. After one egg hatches, its nestmates are expected to take as long, give or take a day.
 - Learning never delays a check: eggs are watched from the earliest day that the species or the pair allows.
-- `--found` dates a hatching from the later of the egg's earliest possible day and when it was last seen whole. If the egg wasn't due yet, the keeper has to give the days.
+- `--found` dates a hatching from the later of the egg's earliest possible day and when it was last seen whole. If the egg wasn't due yet, the keeper has to give the days. The days widen if that sighting is undone or the species' incubation is shortened, but not for what's learned of the pair afterward.
 - A chick hatches at age 0. One that dies still counts as a hatched egg.
 - A chick that missed its band stays in the checks until its nest is closed, and can still be banded afterward.
 - The checks ask for a new egg while an open nest is empty, and for two days after each egg.

@@ -72,6 +72,7 @@ pub fn Diary.apply(edit self, entry: Entry) {
     :sitting(number, day) => @change_nest(number, nest => nest.start_sitting(day))
     :unhatched(number, day) => @change_nest(number, nest => nest.see_unhatched(day))
     :hatch(id, days) => @change_nest(id.nest, nest => nest.hatch(id.egg, days))
+    :found(id, days) => @change_nest(id.nest, nest => nest.hatch(id.egg, days, was_found: true))
     :loss(id, loss) => @change_nest(id.nest, nest => nest.lose(id.egg, loss))
     :band(id, band, day) => @band_chick(id, band, day)
     :close(number, day) => @change_nest(number, nest => nest.close(day))
@@ -113,8 +114,10 @@ fn Diary.band_chick(edit self, id: EggId, band: Band, day: Day) {
       and bird.facts.mother == home.pair.mother
   }
 
+  incubation = @timings(@nest(id.nest).species).incubation
   edit nest = @nests.get(id.nest) else fail DiaryError.no_such_nest(id.nest)
-  hatched = nest.unbanded_chick(id.egg, day).hatched
+  chick = nest.unbanded_chick(id.egg, day)
+  hatched = chick.days_hatched(nest.egg(id.egg).laid, incubation)
   facts = Facts { hatched, father: nest.pair.father, mother: nest.pair.mother }
   @family.add(band, nest.species, facts)
   nest.band(id.egg, band, day)

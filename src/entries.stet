@@ -30,13 +30,14 @@ pub type Entry =
   | loss(EggId, Loss)
   | band(EggId, Band, Day)
   | close(Number, Day)
+  | found(EggId, Span)  // from when the egg was first due until its chick was found
 
 // The latest day on which the entry says that something happened.
 pub fn Entry.last_day(self) -> Day? {
   match self {
     :species(_, _) | :limit(_) => none
     :bird(_, _, facts) | :update(_, facts) => facts.hatched?.last
-    :egg(_, days) | :hatch(_, days) => days.last
+    :egg(_, days) | :hatch(_, days) | :found(_, days) => days.last
     :loss(_, loss) => loss.day
     :gone(_, day) | :sitting(_, day) | :unhatched(_, day) | :close(_, day) => day
     :nest(_, _, day) | :band(_, _, day) => day
@@ -47,6 +48,6 @@ pub fn Entry.nest_number(self) -> Number? {
   match self {
     :species(_, _) | :limit(_) | :bird(_, _, _) | :update(_, _) | :gone(_, _) => none
     :nest(number, _, _) | :sitting(number, _) | :unhatched(number, _) | :close(number, _) => number
-    :egg(id, _) | :hatch(id, _) | :loss(id, _) | :band(id, _, _) => id.nest
+    :egg(id, _) | :hatch(id, _) | :found(id, _) | :loss(id, _) | :band(id, _, _) => id.nest
   }
 }

@@ -38,7 +38,8 @@ fn Session.run(self, command: Command) -> Text {
     :hatch(nest, egg, given) => @record(diary => {
       id = EggId { nest, egg }
       days = given.on else Span.only(@today)
-      :hatch(id, if given.found { windows.days_hatched(diary, id, days.last) } else { days })
+      if not given.found { return :hatch(id, days) }
+      :found(id, windows.days_until_found(diary, id, days.last))
     })
     :loss(nest, egg, given) =>
       @record(_ => :loss(EggId { nest, egg }, Loss { day: given.on else @today, why: given.why }))

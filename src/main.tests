@@ -98,7 +98,7 @@ test "a nest is followed from its eggs to a banded bird" with scenarios {
     lay_three_eggs()
     enter(["unhatched 1 --on 2027-01-15"])
     expect output_of("hatch 1 1 --found --on 2027-01-16") == """
-      Entry 10: nest 1: egg 1 hatched on 2027-01-15..2027-01-16
+      Entry 10: nest 1: egg 1 found hatched on 2027-01-16
       Nest 1: shama M x F, sitting since 2027-01-04
         3 laid: 2 incubating, 0 failed, 1 hatched
         egg 1: laid 2027-01-02, hatched 2027-01-15..2027-01-16, band fits 2027-01-21..2027-01-22 (may fit 2027-01-20..2027-01-23)
@@ -135,6 +135,31 @@ test "a found chick's age is bounded by the records, and never guessed" with sce
     expect run_command("hatch 1 1 --found --on 2027-01-15..2027-01-16").exit_code == 2
     expect output_of("hatch 1 1 --found")
       .contains("hatched 2027-01-13..2027-01-20, band may fit 2027-01-18..2027-01-27")
+  })
+}
+
+test "a found chick may be older once a mistaken sighting of its egg is undone" with scenarios {
+  with_pair(() => {
+    lay_three_eggs()
+    enter(["unhatched 1 --on 2027-01-17", "hatch 1 1 --found --on 2027-01-17"])
+    expect output_of("today --on 2027-01-18").contains("chick 1: too young to band")
+    enter(["undo 9"])
+    expect output_of("today --on 2027-01-18").contains("chick 1: TRY THE BAND")
+    expect output_of("nests 1").contains("hatched 2027-01-13..2027-01-17")
+  })
+}
+
+test "a found chick may be older once its species' incubation is corrected" with scenarios {
+  with_pair(() => {
+    lay_three_eggs()
+    enter(["unhatched 1 --on 2027-01-11", "hatch 1 1 --found --on 2027-01-14"])
+    expect output_of("today --on 2027-01-16").contains("chick 1: too young to band")
+    enter([add_species.replace("11-15", "8-15")])
+    expect output_of("today --on 2027-01-16").contains("chick 1: TRY THE BAND")
+    expect output_of("nests 1")
+      .contains("hatched 2027-01-11..2027-01-14, band may fit 2027-01-16..2027-01-21")
+    enter(["band 1 1 C"])
+    expect output_of("birds").contains("2027-01-11..2027-01-14")
   })
 }
 

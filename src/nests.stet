@@ -1,6 +1,6 @@
 // One breeding attempt, and what became of each of its eggs. A record is refused only if it can't
 // be true, and never because it's earlier or later than expected.
-import ./days { Day, Span, later_of }
+import ./days { Day, Span, Wait, earlier_of, later_of }
 import ./names { Band, SpeciesName }
 
 // A nest's number in the diary, or an egg's in its nest.
@@ -23,7 +23,18 @@ pub data Egg { laid: Span, fate: Fate }
 
 pub type Fate = incubating(last_seen: Day) | failed(Loss) | hatched(Chick)
 
-pub data Chick { hatched: Span, state: ChickState = :unbanded }
+pub data Chick {
+  hatched: Span,  // as it was entered; days_hatched also allows for timings that were corrected
+  found_after: Day? = none,  // if nobody saw it hatch, when its egg was last seen whole
+  state: ChickState = :unbanded,
+}
+
+// A chick that was found may be older than it seemed, if its species turns out to hatch sooner.
+pub fn Chick.days_hatched(self, laid: Span, incubation: Wait) -> Span {
+  last_seen = @found_after else return @hatched
+  earliest = later_of(laid.first.plus(incubation.least), last_seen)
+  Span { first: earlier_of(earliest, @hatched.first), last: @hatched.last }
+}
 
 pub type ChickState = unbanded | banded(Band) | lost(Loss)
 
@@ -161,14 +172,15 @@ pub fn Nest.see_unhatched(edit self, day: Day) {
   @note(day)
 }
 
-pub fn Nest.hatch(edit self, number: Number, days: Span) {
+pub fn Nest.hatch(edit self, number: Number, days: Span, was_found: Bool = false) {
   egg = @egg(number)
   :incubating(seen) = egg.fate else fail NestError.not_incubating(number)
   check_not_before(days.last, :seen_unhatched, seen)
 
   // An egg that was whole in the morning can still hatch that day.
   hatched = Span { first: later_of(days.first, seen), last: days.last }
-  @eggs[number] = Egg { ..egg, fate: :hatched(Chick { hatched }) }
+  found_after = if was_found { some(seen) } else { none }
+  @eggs[number] = Egg { ..egg, fate: :hatched(Chick { hatched, found_after }) }
   @note(days.last)
 }
 

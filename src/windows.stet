@@ -26,7 +26,7 @@ pub fn timing(diary: Diary, nest: Nest) -> Timing {
   expected = diary.timings(nest.species).incubation
   var likely = expected, possible = expected, basis = Basis.species
 
-  history = pair_history(diary, nest.pair)
+  history = pair_history(diary, nest.pair, expected)
   if covering(history) is some(learned) {
     possible = possible.including(learned)
     if history.size >= eggs_to_learn_from {
@@ -35,7 +35,7 @@ pub fn timing(diary: Diary, nest: Nest) -> Timing {
     }
   }
 
-  if covering(incubations(nest)) is some(taken) {
+  if covering(incubations(nest, expected)) is some(taken) {
     near = Wait { least: max(taken.least - nestmate_margin, 0), most: taken.most + nestmate_margin }
     narrowed = likely.overlap(near) else near
     if narrowed != likely { basis = :nestmates }
@@ -69,15 +69,16 @@ pub FoundEarly is Shown {
   }
 }
 
-// When a chick may have hatched, if it was found on this day.
-pub fn days_hatched(diary: Diary, id: EggId, found: Day) -> Span {
+// From when an egg was first due until its chick was found. This leaves it to Nest.hatch to drop
+// the days before the egg was last seen whole, so that they come back if that sighting is undone.
+pub fn days_until_found(diary: Diary, id: EggId, found: Day) -> Span {
   nest = diary.nest(id.nest)
   egg = nest.egg(id.egg)
   :incubating(last_seen) = egg.fate else fail NestError.not_incubating(id.egg)
   if found < last_seen { fail NestError.too_early(:seen_unhatched, last_seen) }
 
   earliest = egg.laid.first.plus(timing(diary, nest).possible.least)
-  Span.of(later_of(earliest, last_seen), found) else fail FoundEarly {}
+  Span.of(earliest, found) else fail FoundEarly {}
 }
 
 // A span that's already over keeps its last day, to say when the egg was due.
@@ -97,19 +98,19 @@ fn incubation_start(nest: Nest, egg: Egg) -> Span {
 }
 
 // How long each of the nest's hatched eggs took, as closely as the records say.
-fn incubations(nest: Nest) -> List<Wait> {
+fn incubations(nest: Nest, expected: Wait) -> List<Wait> {
   nest.eggs.filter_map((_, egg) => {
     :hatched(chick) = egg.fate else return none
-    incubation_start(nest, egg).wait_until(chick.hatched)
+    incubation_start(nest, egg).wait_until(chick.days_hatched(egg.laid, expected))
   })
 }
 
 // The incubations that are known to the day, from all of the pair's nests.
-fn pair_history(diary: Diary, pair: Pair) -> List<Wait> {
+fn pair_history(diary: Diary, pair: Pair, expected: Wait) -> List<Wait> {
   var history = List<Wait>()
   for _, nest in diary.nests {
     if nest.pair == pair {
-      history += incubations(nest).filter(wait => wait.least == wait.most)
+      history += incubations(nest, expected).filter(wait => wait.least == wait.most)
     }
   }
 

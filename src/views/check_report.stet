@@ -37,7 +37,7 @@ fn describe(diary: Diary, found: Check) -> Text {
   number = found.egg else return "{place}: {task}"
   egg = nest.egg(number)
   if egg.fate is :hatched(chick) {
-    "{place}, chick {number}: {task}; {nest_report.band_dates(diary, nest, chick)}"
+    "{place}, chick {number}: {task}; {nest_report.band_dates(diary, nest, egg, chick)}"
   } else {
     "{place}, egg {number}: {task}; {nest_report.hatch_dates(diary, nest, egg)}"
   }

@@ -28,6 +28,7 @@ pub fn describe(entry: Entry) -> Text {
     :sitting(number, day) => "nest {number}: the hen started sitting on {day}"
     :unhatched(number, day) => "nest {number}: eggs still unhatched on {day}"
     :hatch(id, days) => "{egg_name(id)} hatched on {days}"
+    :found(id, days) => "{egg_name(id)} found hatched on {days.last}"
     :loss(id, loss) => "{egg_name(id)} lost on {loss_details(loss)}"
     :band(id, band, day) => "nest {id.nest}: chick {id.egg} banded {band} on {day}"
     :close(number, day) => "nest {number} closed on {day}"

@@ -1,5 +1,6 @@
 // The list of nests, and one nest egg by egg.
 import unicode
+import /src/days { Span }
 import /src/diary { Diary }
 import /src/nests { Chick, Egg, Nest, Number }
 import /src/windows
@@ -44,8 +45,8 @@ fn fate(diary: Diary, nest: Nest, egg: Egg) -> Text {
   match egg.fate {
     :incubating(_) => "incubating, {hatch_dates(diary, nest, egg)}"
     :failed(loss) => "failed {log.loss_details(loss)}"
-    :hatched(chick) => "hatched {chick.hatched}, " + match chick.state {
-      :unbanded => band_dates(diary, nest, chick)
+    :hatched(chick) => "hatched {days_hatched(diary, nest, egg, chick)}, " + match chick.state {
+      :unbanded => band_dates(diary, nest, egg, chick)
       :banded(band) => "banded {band}"
       :lost(loss) => "chick lost {log.loss_details(loss)}"
     }
@@ -58,10 +59,15 @@ internal fn hatch_dates(diary: Diary, nest: Nest, egg: Egg) -> Text {
   "due {window.likely} (possible {window.possible})"
 }
 
-internal fn band_dates(diary: Diary, nest: Nest, chick: Chick) -> Text {
+fn days_hatched(diary: Diary, nest: Nest, egg: Egg, chick: Chick) -> Span {
+  chick.days_hatched(egg.laid, diary.timings(nest.species).incubation)
+}
+
+internal fn band_dates(diary: Diary, nest: Nest, egg: Egg, chick: Chick) -> Text {
+  hatched = days_hatched(diary, nest, egg, chick)
   ages = diary.timings(nest.species).band_age
-  possible = chick.hatched.after(ages)
-  sure = chick.hatched.surely_after(ages) else return "band may fit {possible}"
+  possible = hatched.after(ages)
+  sure = hatched.surely_after(ages) else return "band may fit {possible}"
   if sure == possible { "band fits {sure}" } else { "band fits {sure} (may fit {possible})" }
 }
 
