@@ -24,9 +24,10 @@ pub table Task     | is_due: Bool {
 pub data Check { task: Task, nest: Number, egg: Number? = none }
 
 // Whether the egg's chick is alive and unbanded, and could be of an age at which a band fits.
-spec fn band_could_fit(egg: Egg, ages: Wait, today: Day) -> Bool {
-  egg.fate is :hatched(chick) and chick.state is :unbanded and any age in ages.least..=ages.most {
-    chick.hatched.first.number <= today.number - age <= chick.hatched.last.number
+spec fn band_could_fit(egg: Egg, timings: Timings, today: Day) -> Bool {
+  egg.fate is :hatched(chick) and chick.state is :unbanded and any hatched: Day {
+    egg.allows_hatching(hatched, timings.incubation)
+      and timings.band_age.least <= today.number - hatched.number <= timings.band_age.most
   }
 }
 
@@ -38,16 +39,26 @@ spec fn could_have_hatched(egg: Egg, incubation: Wait, today: Day) -> Bool {
     and today.number - egg.laid.first.number >= incubation.least
 }
 
+// The keeper is warned on a chick's last day, and a fit that's called sure is sure.
+spec fn suits_age(task: Task, age: Int, ages: Wait) -> Bool {
+  (age != ages.most or task is :band_last_chance)
+    and (task is not :band_now or ages.least <= age <= ages.most)
+}
+
 spec fn is_enough(task: Task, egg: Egg, timings: Timings, today: Day) -> Bool {
-  if band_could_fit(egg, timings.band_age, today) {
-    task is :band_last_chance | :band_now | :band_may_fit and task.is_due
+  if band_could_fit(egg, timings, today) {
+    task is :band_last_chance | :band_now | :band_may_fit and task.is_due and every hatched: Day {
+      if egg.allows_hatching(hatched, timings.incubation) {
+        suits_age(task, today.number - hatched.number, timings.band_age)
+      }
+    }
   } else {
     task.is_due
   }
 }
 
 spec fn needs_a_look(egg: Egg, timings: Timings, today: Day) -> Bool {
-  band_could_fit(egg, timings.band_age, today) or could_have_hatched(egg, timings.incubation, today)
+  band_could_fit(egg, timings, today) or could_have_hatched(egg, timings.incubation, today)
 }
 
 spec fn covers(found: [Check], diary: Diary, number: Number, nest: Nest, today: Day) -> Bool {

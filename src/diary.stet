@@ -1,9 +1,9 @@
 // What the diary's entries add up to: its species, its nests and its family tree.
-import ./days { Day }
+import ./days { Day, Wait }
 import ./entries { EggId, Entry, Limit, Timings }
 import ./family { Facts, Family, FamilyError }
 import ./names { Band, SpeciesName }
-import ./nests { Nest, Number, Pair, keeps_eggs }
+import ./nests { Egg, Nest, Number, Pair, keeps_eggs }
 
 const first_cousins: Limit = 12.5
 
@@ -25,6 +25,26 @@ pub type Diary {
 
 spec fn band_on(all: Map<Number, Nest>, id: EggId) -> Band? {
   (try all.get(id.nest)).band_on(id.egg)
+}
+
+spec fn egg_at(all: Map<Number, Nest>, id: EggId) -> Egg? {
+  (try all.get(id.nest)).eggs.get(id.egg)
+}
+
+spec fn awaits_band(all: Map<Number, Nest>, id: EggId) -> Bool {
+  egg_at(all, id) is some(egg) and egg.fate is :hatched(chick) and chick.state is :unbanded
+}
+
+// Whether the entry fits with this egg's really hatching on this day.
+spec fn is_truthful(entry: Entry, id: EggId, egg: Egg, day: Day, incubation: Wait) -> Bool {
+  match entry {
+    :unhatched(nest, seen) if nest == id.nest and egg.fate is :incubating(_) => seen <= day
+    :hatch(named, days) if named == id => days.first <= day <= days.last
+    :found(named, days) if named == id => day <= days.last
+      and (days.first <= day or day.number - egg.laid.first.number >= incubation.least)
+    :loss(named, _) if named == id => egg.fate is :hatched(_)
+    else => true
+  }
 }
 
 pub type DiaryError = no_such_species(SpeciesName) | no_such_nest(Number) | nest_exists(Number)
@@ -57,6 +77,27 @@ pub fn Diary.timings(self, name: SpeciesName) -> Timings {
 pub fn Diary.apply(edit self, entry: Entry) {
   // No entry loses a nest or any of its eggs.
   claim every kept, was in old @nests { @nests.get(kept) is some(now) and keeps_eggs(was, now) }
+
+  // A new egg may hatch on any day from its laying, and no truthful entry rules out the real one.
+  claim if succeeds and entry is :egg(new, days) {
+    egg_at(@nests, new) == Egg { laid: days, fate: :incubating(days.first) }
+  }
+
+  claim every one: EggId, real: Day, incubation: Wait {
+    if egg_at(old @nests, one) is some(was)
+        and was.allows_hatching(real, incubation)
+        and is_truthful(entry, one, was, real, incubation) {
+      egg_at(@nests, one) is some(now) and now.allows_hatching(real, incubation)
+    }
+  }
+
+  // A hatching gives a chick that waits for a band, until its own banding or loss is entered.
+  claim if succeeds and entry is :hatch(new, _) | :found(new, _) { awaits_band(@nests, new) }
+  claim every one: EggId {
+    if awaits_band(old @nests, one) and not awaits_band(@nests, one) {
+      entry is :band(named, _, _) | :loss(named, _) and named == one
+    }
+  }
 
   match entry {
     :species(name, timings) => @species[name] = timings

@@ -38,6 +38,19 @@ pub fn Chick.days_hatched(self, laid: Span, incubation: Wait) -> Span {
 
 pub type ChickState = unbanded | banded(Band) | lost(Loss)
 
+// Whether the egg's records leave this day open for its hatching. For a chick that was found, that
+// takes for granted that it didn't hatch sooner than its species can.
+pub spec fn Egg.allows_hatching(self, day: Day, incubation: Wait) -> Bool {
+  match @fate {
+    :incubating(last_seen) => last_seen <= day
+    :failed(_) => false
+    :hatched(chick) => chick.hatched.first <= day <= chick.hatched.last
+      or (chick.found_after is some(last_seen)
+        and last_seen <= day <= chick.hatched.last
+        and day.number - @laid.first.number >= incubation.least)
+  }
+}
+
 pub data Loss { day: Day, why: Text? = none }
 
 pub type Nest {
@@ -66,8 +79,8 @@ pub spec fn keeps_eggs(before: Nest, after: Nest) -> Bool {
 spec fn can_become(was: Fate, now: Fate) -> Bool {
   match was {
     :incubating(_) => true
-    :hatched(chick) if chick.state is :unbanded =>
-      now is :hatched(later) and later.hatched == chick.hatched
+    :hatched(chick) if chick.state is :unbanded => now is :hatched(later)
+      and later == Chick { ..chick, state: later.state }
     else => now == was
   }
 }
@@ -141,6 +154,10 @@ pub spec fn Nest.band_on(self, number: Number) -> Band? {
 }
 
 pub fn Nest.lay(edit self, number: Number, laid: Span) {
+  claim if succeeds {
+    @eggs.get(number) == Egg { laid, fate: :incubating(laid.first) }
+  }
+
   @check_open(laid.first)
   if @eggs.has(number) { fail NestError.egg_exists(number) }
   @eggs[number] = Egg { laid, fate: :incubating(laid.first) }
@@ -157,6 +174,10 @@ pub fn Nest.start_sitting(edit self, day: Day) {
 // The keeper looked, and none of the incubating eggs had hatched yet.
 pub fn Nest.see_unhatched(edit self, day: Day) {
   claim every any_egg: Number { @band_on(any_egg) == (old self).band_on(any_egg) }
+  claim every kept, was in old @eggs {
+    @eggs.get(kept) is some(now)
+      and (now.fate == was.fate or (was.fate is :incubating(_) and now.fate == :incubating(day)))
+  }
 
   if not @eggs.any((_, egg) => egg.fate is :incubating(_) and egg.laid.first <= day) {
     fail NestError.nothing_incubating
@@ -173,6 +194,12 @@ pub fn Nest.see_unhatched(edit self, day: Day) {
 }
 
 pub fn Nest.hatch(edit self, number: Number, days: Span, was_found: Bool = false) {
+  // A hatching is refused only if it can't be true.
+  claim succeeds
+    == ((old @eggs).get(number) is some(was)
+      and was.fate is :incubating(whole)
+      and whole <= days.last)
+
   egg = @egg(number)
   :incubating(seen) = egg.fate else fail NestError.not_incubating(number)
   check_not_before(days.last, :seen_unhatched, seen)

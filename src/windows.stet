@@ -72,6 +72,17 @@ pub FoundEarly is Shown {
 // From when an egg was first due until its chick was found. This leaves it to Nest.hatch to drop
 // the days before the egg was last seen whole, so that they come back if that sighting is undone.
 pub fn days_until_found(diary: Diary, id: EggId, found: Day) -> Span {
+  claim if succeeds { result.last == found }
+
+  // A find is accepted on any day that the records and the species allow.
+  claim if diary.nests.get(id.nest) is some(home)
+      and home.eggs.get(id.egg) is some(Egg { laid, fate: :incubating(whole) })
+      and diary.species.get(home.species) is some(timings)
+      and whole <= found
+      and found.number - laid.first.number >= timings.incubation.least {
+    succeeds
+  }
+
   nest = diary.nest(id.nest)
   egg = nest.egg(id.egg)
   :incubating(last_seen) = egg.fate else fail NestError.not_incubating(id.egg)
