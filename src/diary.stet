@@ -3,7 +3,7 @@ import ./days { Day, Wait }
 import ./entries { EggId, Entry, Limit, Timings }
 import ./family { Facts, Family, FamilyError }
 import ./names { Band, SpeciesName }
-import ./nests { Egg, Nest, Number, Pair, keeps_eggs }
+import ./nests { Chick, Egg, Nest, Number, Pair, keeps_eggs }
 
 const first_cousins: Limit = 12.5
 
@@ -47,6 +47,28 @@ spec fn is_truthful(entry: Entry, id: EggId, egg: Egg, day: Day, incubation: Wai
   }
 }
 
+// Whether the diary has what the entry recorded, as far as no later entry may replace that.
+pub spec fn Diary.shows(self, entry: Entry) -> Bool {
+  match entry {
+    :species(name, _) => @species.has(name)
+    :bird(band, species, _) => @family.birds.get(band) is some(bird) and bird.species == species
+    :gone(band, day) => @family.birds.get(band) is some(bird) and bird.gone == day
+    :nest(number, pair, day) =>
+      @nests.get(number) is some(nest) and nest.pair == pair and nest.opened == day
+    :egg(id, laid) => egg_at(@nests, id) is some(egg) and egg.laid == laid
+    :sitting(number, day) => @nests.get(number) is some(nest) and nest.sitting_since == day
+    :hatch(id, days) | :found(id, days) => egg_at(@nests, id)
+        is some(Egg { fate: :hatched(chick), .. })
+      and chick.hatched.last == days.last
+    :loss(id, loss) => egg_at(@nests, id) is some(egg)
+      and egg.fate is :failed(noted) | :hatched(Chick { state: :lost(noted), .. })
+      and noted == loss
+    :band(id, band, _) => band_on(@nests, id) == band
+    :close(number, day) => @nests.get(number) is some(nest) and nest.closed == day
+    :limit(_) | :update(_, _) | :unhatched(_, _) => true
+  }
+}
+
 pub type DiaryError = no_such_species(SpeciesName) | no_such_nest(Number) | nest_exists(Number)
 
 pub DiaryError is Shown {
@@ -77,6 +99,23 @@ pub fn Diary.timings(self, name: SpeciesName) -> Timings {
 pub fn Diary.apply(edit self, entry: Entry) {
   // No entry loses a nest or any of its eggs.
   claim every kept, was in old @nests { @nests.get(kept) is some(now) and keeps_eggs(was, now) }
+
+  // An accepted entry takes effect, and no later one takes that away.
+  claim if succeeds { @shows(entry) }
+  claim every earlier: Entry {
+    if (old self).shows(earlier) { @shows(earlier) }
+  }
+
+  // The limit and the timings are the keeper's latest.
+  claim @limit == if entry is :limit(chosen) { chosen } else { old @limit }
+  claim every any_name: SpeciesName {
+    @species.get(any_name)
+      == if entry is :species(named, given) and named == any_name {
+        some(given)
+      } else {
+        (old @species).get(any_name)
+      }
+  }
 
   // A new egg may hatch on any day from its laying, and no truthful entry rules out the real one.
   claim if succeeds and entry is :egg(new, days) {

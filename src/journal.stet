@@ -12,10 +12,15 @@ pub data Line { entry: Entry, is_undone: Bool = false }
 
 pub type Journal { pub readonly lines: List<Line> }
   // No entry is ever erased or rewritten.
-  claim every method {
-    @lines.size >= (old @lines).size
-      and every at in 0..(old @lines).size { @lines[at].entry == (old @lines)[at].entry }
-  }
+  claim every method { keeps_entries(old self, self) }
+
+  // Only an undo strikes one out.
+  claim every method except [undo] { (old @lines).is_prefix_of(@lines) }
+
+pub spec fn keeps_entries(before: Journal, after: Journal) -> Bool {
+  after.lines.size >= before.lines.size
+    and every at in 0..before.lines.size { after.lines[at].entry == before.lines[at].entry }
+}
 
 pub Journal is Json { is_saved = true }
 
@@ -45,6 +50,11 @@ pub BadEntry is Shown {
 pub fn Journal.new() -> Journal { Journal { lines: [] } }
 
 pub fn Journal.replay(self) -> Diary {
+  // The diary leaves out no entry that stands.
+  claim if succeeds {
+    every kept in @lines { kept.is_undone or result.shows(kept.entry) }
+  }
+
   var diary = Diary.new()
   for at, line in @lines {
     if line.is_undone { continue }
@@ -60,6 +70,13 @@ pub data Change { number: Number, entry: Entry, diary: Diary }
 pub fn Journal.add<E>(edit self, today: Day, write: pure fn(Diary) -> Entry fails E) -> Change {
   claim if fails { identical(self, old self) }
 
+  // An accepted entry is added as it was written, under the number that the keeper is given.
+  claim if succeeds { result.entry == write((old self).replay()) }
+  claim if succeeds {
+    @lines == old @lines + [Line { entry: result.entry, is_undone: false }]
+      and result.number == @lines.size
+  }
+
   var diary = @replay()
   entry = write(diary)
   if entry.last_day() is some(day) and day > today { fail JournalError.in_future(day) }
@@ -70,6 +87,16 @@ pub fn Journal.add<E>(edit self, today: Day, write: pure fn(Diary) -> Entry fail
 
 pub fn Journal.undo(edit self, number: Number) -> Change {
   claim if fails { identical(self, old self) }
+
+  // It strikes out the entry that was named, and changes no other.
+  claim if succeeds {
+    (old @lines).get(number - 1) == Line { entry: result.entry, is_undone: false }
+      and @lines
+        == (old @lines).with_item_at(number - 1, Line { entry: result.entry, is_undone: true })
+  }
+
+  // It never leaves a diary that can't be read.
+  claim if succeeds { @replay() succeeds }
 
   line = @lines.get(number - 1) else fail JournalError.no_such_entry(number)
   if line.is_undone { fail JournalError.already_undone(number) }
