@@ -1,6 +1,7 @@
 import ./entries { EggId }
 import ./family { Facts }
-import ./fixtures { band, day, on, pair, shama, shama_timings }
+import ./fixtures { band, between, day, egg_id, on, pair, shama, shama_timings }
+import ./nests { Loss }
 
 fn journal_with_two_eggs() -> Journal {
   entries: List<Entry> = [
@@ -43,4 +44,32 @@ test "a file that was edited to use a band twice is damaged" {
   var journal = json.decode_saved<Journal>(edited)
   expect journal.replay() fails BadEntry { number: 3, .. }
   expect journal.undo(7) fails BadEntry { number: 3, .. }
+}
+
+// This file stands for keepers' diaries, so it mustn't be rewritten to suit a new rule or layout.
+const saved_season: [u8] = embed "samples/season.json"
+
+test "a saved diary with every kind of entry is read, replayed and saved without loss" {
+  journal = json.decode_saved<Journal>(saved_season)
+  expect journal.lines.map(line => line.entry) == [
+    :species(shama(), shama_timings),
+    :limit(6.2501),
+    :bird(band("M"), shama(), Facts { sex: :male }),
+    :bird(band("F"), shama(), Facts {}),
+    :update(band("F"), Facts { sex: :female, hatched: between(-400, -390), father: band("M") }),
+    :nest(1, pair("M", "F"), day(0)),
+    :egg(egg_id(1, 1), between(0, 1)),
+    :egg(egg_id(1, 2), on(2)),
+    :sitting(1, day(2)),
+    :unhatched(1, day(12)),
+    :found(egg_id(1, 1), between(11, 13)),
+    :hatch(egg_id(1, 2), on(14)),
+    :loss(egg_id(1, 2), Loss { day: day(15), why: `fell — "jatuh"` }),
+    :band(egg_id(1, 1), band("C"), day(19)),
+    :close(1, day(40)),
+    :gone(band("M"), day(41)),
+  ]
+  expect journal.lines.find_where(line => line.is_undone) == 15
+  expect journal.replay().family.bird(band("C")).facts.hatched == between(12, 13)
+  expect json.decode_saved<Journal>(json.encode(journal)) == journal
 }

@@ -17,6 +17,10 @@ import ./views/nest_report
 import ./views/pair_report { Question }
 import ./windows
 
+// The only way to change a file is the one that takes turns and survives a power cut.
+claim never uses files except [files.read, io.update]
+claim never uses io.update except [store.change]
+
 type Session { path: Path, today: Day }
 
 // Returns what to print.

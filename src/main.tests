@@ -408,6 +408,68 @@ test "every line of a tree ends in unknown" with scenarios {
   })
 }
 
+// Each of these is accepted on some diaries, and refused on others.
+table Attempt  | arguments: Str {
+  buy          | "bird A shama --sex male --father M"
+  learn_mother | "update A --mother F"
+  sell         | "gone A"
+  open_nest    | "nest A F --on 2027-01-01"
+  lay          | "egg 1 --on 2027-01-05"
+  see_whole    | "unhatched 1 --on 2027-01-14"
+  hatch        | "hatch 1 1 --on 2027-01-13"
+  find         | "hatch 1 1 --found --on 2027-01-15"
+  lose         | `loss 1 1 --why 'a "cicak" ate it'`
+  band         | "band 1 1 A"
+  close        | "close 1"
+}
+
+type Step = attempt(Attempt) | undo(entries_back: EntriesBack)
+type EntriesBack = Int where -1 <= it <= 4
+data Logged { words: Text, is_undone: Bool = false }
+
+test "the log holds just the accepted entries, and marks just those that were undone" (
+  steps: [Step; 14],
+) with scenarios {
+  with_pair(() => {
+    enter(["nest M F --on 2027-01-01", "egg 1 --on 2027-01-02"])
+    var model = output_of("log").lines().map(line => Logged { words: line[3..] })
+    for step in steps {
+      match step {
+        :attempt(attempt) => {
+          ended = run_command(attempt.arguments)
+          if ended.exit_code == 0 {
+            words = ended.stdout.cut('\n').0.strip_prefix("Entry {model.size + 1}: ")
+            model.push(Logged { words: words else panic("an entry gets the next number") })
+          } else {
+            expect (ended.exit_code, ended.stdout) == (1, "")
+          }
+        }
+        :undo(entries_back) => {
+          number = model.size - entries_back
+          ended = run_command("undo {number}")
+          if ended.exit_code == 0 {
+            expect ended.stdout == "Undid entry {number}: {model[number - 1].words}\n"
+            expect not replace(edit model[number - 1].is_undone, true)
+          } else {
+            expect (ended.exit_code, ended.stdout) == (1, "")
+
+            // Nothing can depend on the latest entry that stands.
+            expect model.find_last_where(line => not line.is_undone) != number - 1
+          }
+        }
+      }
+
+      var expected = ""
+      for at, line in model {
+        expected += "{at + 1}. {if line.is_undone { "(undone) " } else { "" }}{line.words}\n"
+      }
+
+      expect output_of("log") == expected
+      enter(["today"])
+    }
+  })
+}
+
 table Concurrent | arguments: Str {
   add_male       | "bird A shama --sex male"
   add_female     | "bird A shama --sex female --mother F"

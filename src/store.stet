@@ -1,7 +1,7 @@
 // The diary's file.
 import io
 import json
-import ./journal { Change, Journal }
+import ./journal { Change, Journal, keeps_entries }
 
 pub type StoreError = no_diary(Text) | unreadable(Text)
 
@@ -28,11 +28,21 @@ pub fn change<E>(path: Path, make_change: pure fn(edit Journal) -> Change fails 
   var made: Change? = none
   io.update(path, contents => {
     var journal = if contents is some(saved) { decode(saved) } else { Journal.new() }
-    made = make_change(edit journal)
+    made = change_journal(edit journal, make_change)
     "{json.pretty(json.encode(journal))}\n".into_bytes()
   })
 
   made else panic("an update that succeeds has run its closure")
+}
+
+fn change_journal<E>(
+  edit journal: Journal,
+  make_change: pure fn(edit Journal) -> Change fails E,
+) -> Change {
+  // No command saves a journal that lacks an entry of the one that it loaded.
+  claim keeps_entries(old journal, journal)
+
+  make_change(edit journal)
 }
 
 fn decode(saved: [u8]) -> Journal {
