@@ -31,6 +31,10 @@ spec fn egg_at(all: Map<Number, Nest>, id: EggId) -> Egg? {
   (try all.get(id.nest)).eggs.get(id.egg)
 }
 
+spec fn facts_of(family: Family, band: Band) -> Facts {
+  family.birds.get(band)?.facts else Facts {}
+}
+
 spec fn awaits_band(all: Map<Number, Nest>, id: EggId) -> Bool {
   egg_at(all, id) is some(egg) and egg.fate is :hatched(chick) and chick.state is :unbanded
 }
@@ -104,6 +108,25 @@ pub fn Diary.apply(edit self, entry: Entry) {
   claim if succeeds { @shows(entry) }
   claim every earlier: Entry {
     if (old self).shows(earlier) { @shows(earlier) }
+  }
+
+  // A bird has the parents that the keeper gave, or those of its nest, and none is ever guessed.
+  claim if succeeds and entry is :bird(new, _, given) { facts_of(@family, new) == given }
+  claim if succeeds and entry is :band(chick, new, _) {
+    @nests.get(chick.nest) is some(home)
+      and facts_of(@family, new).father == home.pair.father
+      and facts_of(@family, new).mother == home.pair.mother
+  }
+
+  claim if succeeds and entry is :update(named, given) {
+    facts_of(@family, named).father == (given.father else facts_of(old @family, named).father)
+      and facts_of(@family, named).mother == (given.mother else facts_of(old @family, named).mother)
+  }
+
+  claim every any_band: Band {
+    if facts_of(@family, any_band) != facts_of(old @family, any_band) {
+      entry is :bird(named, _, _) | :band(_, named, _) | :update(named, _) and named == any_band
+    }
   }
 
   // The limit and the timings are the keeper's latest.

@@ -68,6 +68,15 @@ spec fn is_allowed(diary: Diary, found: Candidate, day: Day) -> Bool {
     and is_rested(diary, found.pair.mother, day)
 }
 
+spec fn is_too_related(diary: Diary, tree: Pedigree, pair: Pair) -> Bool {
+  tree.relationship(pair.father, pair.mother).exceeds(diary.limit)
+}
+
+spec fn is_measured(diary: Diary, tree: Pedigree, found: Candidate) -> Bool {
+  tree.bears_out(found.relatedness, found.pair.father, found.pair.mother)
+    and not is_too_related(diary, tree, found.pair)
+}
+
 spec fn has_both_parents(diary: Diary, band: Band) -> Bool {
   diary.family.birds.get(band) is some(bird)
     and bird.facts.father is not none
@@ -78,6 +87,12 @@ pub fn advise(diary: Diary, species: SpeciesName, day: Day) -> Advice {
   // No pair that's above the limit or still resting is ranked in either list.
   claim every found in result.recommended { is_allowed(diary, found, day) }
   claim every found in result.parent_unknown { is_allowed(diary, found, day) }
+
+  // The figures are those two birds' own, so it's their relationship that's within the limit.
+  claim every found in result.recommended { is_measured(diary, Pedigree.new(diary.family), found) }
+  claim every found in result.parent_unknown {
+    is_measured(diary, Pedigree.new(diary.family), found)
+  }
 
   // A bird with an unknown parent is never recommended.
   claim every found in result.recommended {
