@@ -1,7 +1,7 @@
 // Which birds to pair next.
 import ./days { Day, later_of }
 import ./diary { Diary }
-import ./family { Sex }
+import ./family { Bird, Sex }
 import ./names { Band, SpeciesName }
 import ./nests { Number, Pair }
 import ./pedigree { Pedigree, Relatedness }
@@ -27,8 +27,25 @@ spec fn is_rested(diary: Diary, band: Band, day: Day) -> Bool {
     }
 }
 
+spec fn is_adult(diary: Diary, bird: Bird, day: Day) -> Bool {
+  bird.facts.hatched is not some(hatched)
+    or (diary.species.get(bird.species) is some(timings)
+      and day.number - hatched.last.number >= timings.adult_age)
+}
+
+spec fn can_breed(diary: Diary, band: Band, species: SpeciesName, sex: Sex, day: Day) -> Bool {
+  diary.family.birds.get(band) is some(bird)
+    and bird.species == species
+    and bird.facts.sex == sex
+    and is_adult(diary, bird, day)
+    and is_rested(diary, band, day)
+}
+
 pub fn status(diary: Diary, band: Band, day: Day) -> Status {
-  claim if result is :ready(_) { is_rested(diary, band, day) }
+  claim (result is :ready(_))
+    == (diary.family.birds.get(band) is some(known)
+      and known.facts.sex is some(sex)
+      and can_breed(diary, band, known.species, sex, day))
 
   bird = diary.family.member(band)
   if bird.gone is some(since) { return :gone(since) }
@@ -83,6 +100,25 @@ spec fn has_both_parents(diary: Diary, band: Band) -> Bool {
     and bird.facts.mother is not none
 }
 
+spec fn Advice.ranks(self, diary: Diary, pair: Pair) -> Bool {
+  if has_both_parents(diary, pair.father) and has_both_parents(diary, pair.mother) {
+    any found in @recommended { found.pair == pair }
+  } else {
+    any found in @parent_unknown { found.pair == pair }
+  }
+}
+
+spec fn Advice.settles(
+  self,
+  diary: Diary,
+  tree: Pedigree,
+  cock: ReadyBird,
+  hen: ReadyBird,
+) -> Bool {
+  pair = Pair { father: cock.band, mother: hen.band }
+  is_too_related(diary, tree, pair) or @ranks(diary, pair)
+}
+
 pub fn advise(diary: Diary, species: SpeciesName, day: Day) -> Advice {
   // No pair that's above the limit or still resting is ranked in either list.
   claim every found in result.recommended { is_allowed(diary, found, day) }
@@ -99,10 +135,31 @@ pub fn advise(diary: Diary, species: SpeciesName, day: Day) -> Advice {
     has_both_parents(diary, found.pair.father) and has_both_parents(diary, found.pair.mother)
   }
 
+  // Every pair that may breed is ranked, and is recommended unless a parent is unknown.
+  claim every mates: Pair {
+    if can_breed(diary, mates.father, species, :male, day)
+        and can_breed(diary, mates.mother, species, :female, day)
+        and not is_too_related(diary, Pedigree.new(diary.family), mates) {
+      result.ranks(diary, mates)
+    }
+  }
+
   var tree = Pedigree.new(diary.family), advice = Advice {}
+  spec fresh = tree
+  cocks = ready_birds(diary, species, :male, day)
   hens = ready_birds(diary, species, :female, day)
-  for cock in ready_birds(diary, species, :male, day) {
-    for hen in hens {
+  for row, cock in cocks {
+    invariant every i in 0..row {
+      every j in 0..hens.size { advice.settles(diary, fresh, cocks[i], hens[j]) }
+    }
+
+    for column, hen in hens {
+      invariant every i in 0..row {
+        every j in 0..hens.size { advice.settles(diary, fresh, cocks[i], hens[j]) }
+      }
+
+      invariant every j in 0..column { advice.settles(diary, fresh, cock, hens[j]) }
+
       pair = Pair { father: cock.band, mother: hen.band }
       relatedness = tree.relatedness(cock.band, hen.band)
       resting_since = [cock.resting_since, hen.resting_since].filter_map(since => since).max()
@@ -125,12 +182,24 @@ type ReadyBird { band: Band, resting_since: Day?, has_known_parents: Bool }
 
 fn ready_birds(diary: Diary, species: SpeciesName, sex: Sex, day: Day) -> List<ReadyBird> {
   claim every found in result {
-    is_rested(diary, found.band, day)
+    can_breed(diary, found.band, species, sex, day)
       and found.has_known_parents == has_both_parents(diary, found.band)
+  }
+
+  claim every any_band: Band {
+    if can_breed(diary, any_band, species, sex, day) {
+      any found in result { found.band == any_band }
+    }
   }
 
   var ready = List<ReadyBird>()
   for band, bird in diary.family.birds {
+    invariant every done: Band {
+      if can_breed(diary, done, species, sex, day) and not _rest.has(done) {
+        any found in ready { found.band == done }
+      }
+    }
+
     if bird.species != species or bird.facts.sex != sex { continue }
     if status(diary, band, day) is :ready(resting_since) {
       has_known_parents = bird.facts.father is not none and bird.facts.mother is not none
