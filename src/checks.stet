@@ -71,9 +71,16 @@ spec fn covers(found: [Check], diary: Diary, number: Number, nest: Nest, today: 
   }
 }
 
+spec fn is_in(nest: Nest, found: Check) -> Bool { found.egg is not some(egg) or nest.eggs.has(egg) }
+
 pub fn checks(diary: Diary, today: Day) -> List<Check> {
   // No chick misses a day on which its band could fit, and no egg hatches unwatched.
   claim every number, nest in diary.nests { covers(result, diary, number, nest, today) }
+
+  // Each check is of a nest or an egg that's on record.
+  claim every found in result {
+    diary.nests.get(found.nest) is some(home) and is_in(home, found)
+  }
 
   var all = List<Check>()
   for number, nest in diary.nests { all += nest_checks(diary, number, nest, today) }
@@ -82,6 +89,7 @@ pub fn checks(diary: Diary, today: Day) -> List<Check> {
 
 fn nest_checks(diary: Diary, number: Number, nest: Nest, today: Day) -> List<Check> {
   claim covers(result, diary, number, nest, today)
+  claim every one in result { one.nest == number and is_in(nest, one) }
 
   var found = List<Check>()
   for egg_number, egg in nest.eggs {

@@ -19,26 +19,55 @@ table instruction(task: Task) -> Str {
   :hatch_later      => "incubating"
 }
 
+// Just the checks for a band that may fit tell the keeper to put one on.
+claim every task: Task {
+  instruction(task).contains("BAND") == (task is :band_last_chance | :band_now | :band_may_fit)
+}
+
 pub fn day_checks(diary: Diary, day: Day) -> Text {
-  var due = "", later = ""
-  for found in checks.checks(diary, day) {
-    edit section = if found.task.is_due { due } else { later }
-    section += "  {describe(diary, found)}\n"
+  // The report opens with a line for each check that's due, ahead of any other heading.
+  spec owed = checks.checks(diary, day).filter(found => found.task.is_due)
+  claim if owed.is_empty() {
+    result.starts_with("Nothing to check on {day}.\n")
+  } else {
+    result.starts_with("Checks for {day}:\n" + owed.flat_map(found => line(diary, found).bytes))
   }
 
+  all = checks.checks(diary, day)
+  due = lines(diary, all.filter(found => found.task.is_due))
+  later = lines(diary, all.filter(found => not found.task.is_due))
   text = if due.is_empty() { "Nothing to check on {day}.\n" } else { "Checks for {day}:\n{due}" }
   if later.is_empty() { text } else { "{text}\nComing up:\n{later}" }
 }
 
-fn describe(diary: Diary, found: Check) -> Text {
-  nest = diary.nest(found.nest)
-  place = "nest {found.nest} ({nest.pair.name()})"
+fn lines(diary: Diary, listed: [Check]) -> Text {
+  claim result.bytes == listed.flat_map(found => line(diary, found).bytes)
+  claim result.is_empty() == listed.is_empty()
+
+  var text = ""
+  for found in listed { text += line(diary, found) }
+  text
+}
+
+fn line(diary: Diary, found: Check) -> Text {
+  // A line says what to do, and to which nest and which egg or chick.
+  claim result.starts_with("  nest {found.nest} (")
+  claim result.contains(
+    if found.egg is some(which) {
+      " {which}: {instruction(found.task)}"
+    } else {
+      ": {instruction(found.task)}"
+    }
+  )
+
+  nest = diary.nests.get(found.nest) else panic("a check is of a recorded nest")
+  place = "  nest {found.nest} ({nest.pair.name()})"
   task = instruction(found.task)
-  number = found.egg else return "{place}: {task}"
-  egg = nest.egg(number)
+  number = found.egg else return "{place}: {task}\n"
+  egg = nest.eggs.get(number) else panic("a check is of a recorded egg")
   if egg.fate is :hatched(chick) {
-    "{place}, chick {number}: {task}; {nest_report.band_dates(diary, nest, egg, chick)}"
+    "{place}, chick {number}: {task}; {nest_report.band_dates(diary, nest, egg, chick)}\n"
   } else {
-    "{place}, egg {number}: {task}; {nest_report.hatch_dates(diary, nest, egg)}"
+    "{place}, egg {number}: {task}; {nest_report.hatch_dates(diary, nest, egg)}\n"
   }
 }
