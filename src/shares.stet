@@ -77,8 +77,35 @@ pub fn Share.is_above(self, limit: Limit) -> Bool {
 
 // Rounds down, so that "at least" stays true.
 pub fn Share.percent(self) -> Percent {
+  claim every x: Fraction {
+    if @equals(x) {
+      result.units * x.bottom <= x.top * 100 * 10_000 < (result.units + 1) * x.bottom
+    }
+  }
+
   units = @units_before_halving().shr(@halvings).to_u64() else panic("a share is at most 200%")
+  prove every x: Fraction {
+    if @equals(x) {
+      units * x.bottom <= x.top * 100 * 10_000 < (units + 1) * x.bottom
+    }
+  } by {
+    rounds_alike(
+      @numerator.value() * 1_000_000,
+      big.power(2, @halvings),
+      x.top * 1_000_000,
+      x.bottom,
+    )
+  }
+
   Percent.units(Int(units))
+}
+
+// Equal fractions round down to the same number.
+proof fn rounds_alike(a: Int, b: Int, c: Int, d: Int) {
+  require a >= 0, b > 0, d > 0, a * d == c * b
+  claim a / b * d <= c < (a / b + 1) * d
+
+  prove a / b * b * d <= a * d < (a / b + 1) * b * d
 }
 
 fn Share.units_before_halving(self) -> Nat { @numerator.mul(Nat.from_u64(units_in_whole)) }

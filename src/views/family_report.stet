@@ -9,6 +9,18 @@ import ./pair_report
 
 pub fn all_birds(diary: Diary, today: Day) -> Text {
   if diary.family.birds.is_empty() { return "No birds yet.\n" }
+  unicode.format_table(bird_rows(diary, today), [])
+}
+
+fn bird_rows(diary: Diary, today: Day) -> List<List<Text>> {
+  // Every bird has a row, in which a parent who isn't on record is unknown.
+  claim every band, bird in diary.family.birds {
+    any row in result {
+      row.get(0) == "{band}"
+        and (bird.facts.father is not none or row.get(4) == "unknown")
+        and (bird.facts.mother is not none or row.get(5) == "unknown")
+    }
+  }
 
   var rows: List<List<Text>> = [["Band", "Species", "Sex", "Hatched", "Father", "Mother", "Status"]]
   for band, bird in diary.family.birds {
@@ -23,7 +35,7 @@ pub fn all_birds(diary: Diary, today: Day) -> Text {
     ])
   }
 
-  unicode.format_table(rows, [])
+  rows
 }
 
 fn or_unknown<T: Shown>(fact: T?) -> Text {

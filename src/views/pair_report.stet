@@ -25,6 +25,13 @@ pub fn all_advice(diary: Diary, question: Question) -> Text {
 }
 
 fn species_advice(diary: Diary, species: SpeciesName, question: Question) -> Text {
+  // Only the recommended pairs come between "recommended" and the next heading.
+  spec best = ranking(pairing.advise(diary, species, question.day).recommended, question)
+  spec opening = "\n{species}, recommended:\n" + (best else "  none\n")
+  claim result == opening
+    or result.starts_with(opening + "\n{species}, not recommended, since a parent is unknown")
+    or result.starts_with(opening + "\n{species}, left out:")
+
   advice = pairing.advise(diary, species, question.day)
   var text = "\n{species}, recommended:\n{ranking(advice.recommended, question) else "  none\n"}"
   if ranking(advice.parent_unknown, question) is some(rows) {
@@ -41,20 +48,40 @@ fn species_advice(diary: Diary, species: SpeciesName, question: Question) -> Tex
 }
 
 fn ranking(candidates: [Candidate], question: Question) -> Text? {
+  spec wanted = candidates.filter(found => question.is_about(found.pair))
+  claim (result is none) == wanted.is_empty()
+  claim if result is some(printed) {
+    printed.starts_with(
+      unicode.format_table(pair_rows(wanted.first_items(question.top), question.day), [])
+    )
+  }
+
   asked_for = candidates.filter(found => question.is_about(found.pair))
   if asked_for.is_empty() { return none }
 
+  hidden = asked_for.size - question.top
+  text = unicode.format_table(pair_rows(asked_for.first_items(question.top), question.day), [])
+  if hidden > 0 { "{text}  and {hidden} more (see --top)\n" } else { text }
+}
+
+fn pair_rows(candidates: [Candidate], day: Day) -> List<List<Text>> {
+  // Below the headings, each pair has one row, with its own figures.
+  claim result.size == 1 + candidates.size
+  claim every at, found in candidates {
+    result[at + 1].get(2) == found.pair.name()
+      and result[at + 1].get(3) == figure(found.relatedness)
+      and result[at + 1].get(4) == ancestry(found.relatedness)
+  }
+
   // The empty first column indents the table.
   var rows: List<List<Text>> = [["", "", "Pair", "Relatedness", "Ancestry", "Rested"]]
-  for at, found in asked_for.first_items(question.top) {
-    rested = rest(found.resting_since, question.day) else "no nest on record"
+  for at, found in candidates {
+    rested = rest(found.resting_since, day) else "no nest on record"
     related = found.relatedness
     rows.push(["", "{at + 1}.", found.pair.name(), figure(related), ancestry(related), rested])
   }
 
-  hidden = asked_for.size - question.top
-  text = unicode.format_table(rows, [])
-  if hidden > 0 { "{text}  and {hidden} more (see --top)\n" } else { text }
+  rows
 }
 
 fn birds_left_out(diary: Diary, species: SpeciesName, day: Day) -> Text {
@@ -82,6 +109,15 @@ internal fn describe_status(status: Status, day: Day) -> Text {
 fn rest(since: Day?, day: Day) -> Text? { day.days_since(try since).with_noun("day", "days") }
 
 pub fn comparison(diary: Diary, one: Band, other: Band) -> Text {
+  // It gives these two birds' own figure, and where their ancestry is unknown.
+  claim if succeeds {
+    any own: Relatedness {
+      Pedigree.new(diary.family).bears_out(own, one, other)
+        and result.starts_with("Relatedness of {one} and {other}: " + figure(own))
+        and result.ends_with("Ancestry: " + ancestry(own) + "\n")
+    }
+  }
+
   for band in [one, other] { _ = diary.family.bird(band) }
   var tree = Pedigree.new(diary.family)
   related = tree.relatedness(one, other)
@@ -94,14 +130,24 @@ pub fn comparison(diary: Diary, one: Band, other: Band) -> Text {
   "{text}\nAncestry: {ancestry(related)}\n"
 }
 
-// This never says 0%, which would read as unrelated.
 fn figure(related: Relatedness) -> Text {
+  // This never gives a figure as exact, and never says 0%, which would read as unrelated.
+  spec bound = related.at_least.percent()
+  claim if bound > 0 {
+    result == "at least " + log.percent(bound)
+  } else {
+    result.starts_with("unknown")
+  }
+
   if related.at_least.is_zero() { return "unknown (no link on record)" }
   percent = related.at_least.percent()
   if percent == 0 { "unknown (a distant link)" } else { "at least {log.percent(percent)}" }
 }
 
 fn ancestry(related: Relatedness) -> Text {
+  // No tree is ever called complete.
+  claim result.contains("unknown")
+
   match related.known_generations {
     0 => "a parent is unknown"
     1 => "a grandparent is unknown"
