@@ -131,6 +131,8 @@ pub fn Nest.new(pair: Pair, species: SpeciesName, opened: Day) -> Nest {
 
 pub fn Nest.tally(self) -> Tally {
   claim result.incubating + result.failed + result.hatched == @eggs.size
+  claim result.failed == @eggs.values().count(egg => egg.fate is :failed(_))
+  claim result.hatched == @eggs.values().count(egg => egg.fate is :hatched(_))
 
   var tally = Tally { incubating: 0, failed: 0, hatched: 0 }
   for egg in @eggs.values() {
