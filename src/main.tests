@@ -163,6 +163,24 @@ test "a found chick may be older once its species' incubation is corrected" with
   })
 }
 
+test "a find allows for a pair whose eggs hatch sooner than their species'" with scenarios {
+  with_pair(() => {
+    lay_three_eggs()
+    enter(["hatch 1 3 --on 2027-01-14", "unhatched 1 --on 2027-01-15"])
+    expect run_command("hatch 1 2 --found --on 2027-01-14")
+      == refusal("that's before the egg was last recorded unhatched (2027-01-15)")
+    enter(["hatch 1 2 --found --on 2027-01-15", "undo 10"])
+    expect output_of("nests 1").contains("laid 2027-01-03, hatched 2027-01-13..2027-01-15")
+  })
+}
+
+test "a nest's records are of today unless they say otherwise" with scenarios {
+  with_pair(() => {
+    enter(["nest M F", "egg 1", "sitting 1", "unhatched 1", "hatch 1 1"])
+    expect output_of("log").lines()[3..].map(line => line.ends_with(" on 2027-01-20")) == [true; 5]
+  })
+}
+
 test "today's checks go by the keeper's own date, with banding first" with scenarios {
   with_pair(() => {
     expect output_of("today") == "Nothing to check on 2027-01-20.\n"
@@ -365,6 +383,17 @@ test "pairs are recommended, set apart as unknown, or left out with a reason" wi
     expect run_command("pairs --bird Q") == refusal("no bird wears band Q")
     expect run_command("pairs --species owl")
       == refusal("there's no species owl; add it with the species command")
+  })
+}
+
+test "each species has its own advice, and can be asked for alone" with scenarios {
+  with_pair(() => {
+    shamas = output_of("pairs")
+    enter([add_species.replace("shama", "bulbul"), "bird B bulbul --sex male", "bird U bulbul"])
+    bulbuls = "\nbulbul, recommended:\n  none\n\nbulbul, left out:\n  U: not sexed yet\n"
+    expect output_of("pairs") == shamas + bulbuls
+    expect output_of("pairs --species shama") == shamas
+    expect output_of("pairs --bird M") == shamas
   })
 }
 
