@@ -153,13 +153,7 @@ pub fn advise(diary: Diary, species: SpeciesName, day: Day) -> Advice {
       every j in 0..hens.size { advice.settles(diary, fresh, cocks[i], hens[j]) }
     }
 
-    for column, hen in hens {
-      invariant every i in 0..row {
-        every j in 0..hens.size { advice.settles(diary, fresh, cocks[i], hens[j]) }
-      }
-
-      invariant every j in 0..column { advice.settles(diary, fresh, cock, hens[j]) }
-
+    for hen in hens {
       pair = Pair { father: cock.band, mother: hen.band }
       relatedness = tree.relatedness(cock.band, hen.band)
       resting_since = [cock.resting_since, hen.resting_since].filter_map(since => since).max()

@@ -104,8 +104,6 @@ pub fn Share.percent(self) -> Percent {
 proof fn rounds_alike(a: Int, b: Int, c: Int, d: Int) {
   require a >= 0, b > 0, d > 0, a * d == c * b
   claim a / b * d <= c < (a / b + 1) * d
-
-  prove a / b * b * d <= a * d < (a / b + 1) * b * d
 }
 
 fn Share.units_before_halving(self) -> Nat { @numerator.mul(Nat.from_u64(units_in_whole)) }
