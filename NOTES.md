@@ -1,6 +1,7 @@
 # Notes
 
 ## Open questions
+- **May a found chick have hatched sooner than its species can?** `--found` assumes not, unless its pair has done so before. If it did, its checks start late, which breaks rule 1. Without that assumption, a chick whose egg wasn't seen since its laying would be due for a band on the day that it's found. The keeper can give the days himself, or shorten the species' incubation.
 - **May a pair with unknown parents be recommended?** Two bought birds could be brother and sister. So such pairs are ranked in a list of their own, marked unknown, and aren't called recommended. A recommendation needs all four parents on record.
 - **What is the relatedness limit?** The spec gives no number. It starts at 12.5% (first cousins), and the keeper can change it. A pair exactly at the limit is allowed.
 - **When does a rest start?** Parents go on feeding long after banding, so it starts on the day that the keeper closes the nest.
@@ -22,7 +23,8 @@
 - A pair's own timing replaces its species' as the likely window once three of its eggs have incubations known to the day. After one egg hatches, its nestmates are expected to take as long, give or take a day.
 - Learning never delays a check: eggs are watched from the earliest day that the species or the pair allows.
 - `--found` dates a hatching from the later of the egg's earliest possible day and when it was last seen whole. If the egg wasn't due yet, the keeper has to give the days. The days widen if that sighting is undone or the species' incubation is shortened, but not for what's learned of the pair afterward.
-- A chick hatches at age 0. One that dies still counts as a hatched egg.
+- A `--found` that the log shows as "hatched on" was saved by an earlier version, and its days don't widen.
+- A chick hatches at age 0. One that dies still counts as a hatched egg. If its hatching is then undone, the loss becomes the egg's.
 - A chick that missed its band stays in the checks until its nest is closed, and can still be banded afterward.
 - The checks ask for a new egg while an open nest is empty, and for two days after each egg.
 - Any male and female of one species can be given a nest, even if they're related, resting or in another nest. Opening it prints their relatedness.

@@ -53,17 +53,35 @@ Use `gone` for a banded bird that dies or is sold. To enter a bought bird's ance
 An entry can be undone unless a later one depends on it. The exit code is 1 if a command is refused or the diary can't be read or saved, 2 for a wrong command line, and 3 if only the output was lost.
 
 ## What's proved, and what's tested
-Proved of the code that works out the answers:
-- The day's checks ask for a band on every day that a living, unbanded chick could be the right age, going by its recorded hatching. They include each incubating egg from the first day that its species could hatch, whatever the pair's history.
-- A nest's incubating, failed and hatched eggs add up to those laid. Short of an undo, no egg disappears or has two endings. A closed nest has none incubating.
-- A band that's in the tree can't be given to another bird, no two chicks wear the same band, and every banded chick's band is in the tree.
-- No pair is ranked if its calculated relatedness is above the limit, or if either bird is gone, nesting or resting. No bird with an unknown parent is recommended.
+The numbers are those of the rules in NOTES.md. No proof says that a command can't crash.
 
-Only tested:
-- The calculation of relatedness, against a model that tries every way to inherit a gene.
-- That every eligible pair is listed, and in the right order.
-- How the likely hatch days narrow, and the days that `--found` records.
-- Reading the command line and wording the reports, which includes showing unknown ancestry as unknown.
-- Undoing, saving and loading, with power cuts and two commands at once.
+**Banding (1)**
+- Proved: if what you enter is true, no entry rules out the day that a chick really hatched. For `--found`, that takes for granted that the egg didn't hatch sooner than its species can.
+- Proved: the day's checks ask for a band on every day that a living, unbanded chick could be the right age, and warn you on any day that could be its last. They include each incubating egg from the first day that its species could hatch, whatever the pair's history.
+- Proved: the report has a line for each check that's due, ahead of "Coming up".
+- Only tested: that the recorded days are no wider than they need be, how the likely days narrow, and the dates printed beside a check. One test follows chicks with known hatch days through random visits to their bands.
+
+**Eggs and bands (2, 3)**
+- Proved: each egg is counted under its own fate, and the counts add up to those laid. Short of an undo, no egg disappears or has two endings. A closed nest has none incubating.
+- Proved: a band that's in the tree can't be given to another bird, no two chicks wear the same band, and every banded chick's band is in the tree.
+- Only tested: printing the nests, and that different spellings of a band are the same band.
+
+**Pairs (4, 5)**
+- Proved: a bird has just the parents that you gave it, or those of its nest. A ranked pair's figure is exactly what the textbook's tabular method gives for those two birds.
+- Proved: no pair is ranked if that's above the limit, or if either bird is gone, nesting or resting. Every other adult male and female of one species are ranked as a pair, and are recommended just when all four parents are known.
+- Proved: the table under "recommended" is made from the recommended pairs alone, each with its own figure.
+- Only tested: that the tabular method agrees with following a gene through every way to inherit it. The order of the pairs, the other printed lists and the tables' layout are compared with a plain model, on random flocks.
+
+**Unknown ancestry (6)**
+- Proved: in `pairs` and `related`, a figure is either "unknown" or "at least" a percentage above zero, rounded down, and the ancestry beside it always says that something is unknown. In `birds`, the cell for a parent who isn't on record says "unknown".
+- Proved: the count of generations up to a pair's first unknown ancestor.
+- Only tested: the words for that count, writing out a percentage, and `tree`.
+
+**Your records (7)**
+- Proved: an accepted entry is added at the end of the log, and a refused one changes nothing. Only `undo` strikes one out, and only the one that you named. No entry is erased or rewritten, and no undo leaves entries that contradict each other.
+- Proved: the diary that the reports read has every bird, nest, egg, hatching, loss, band and closing that you haven't undone. The compiler checks that only one function writes files.
+- Only tested: that entries take effect in order and undone ones have none, and saving and loading, with power cuts and two commands at once.
+
+Reading the command line, passing it to the right entry or report, and printing the result are only tested. That no bird is its own ancestor is checked as the program runs.
 
 On a test diary of 12,400 birds, with 400 ready to breed, `pairs` takes under a second.
