@@ -174,6 +174,25 @@ test "a find allows for a pair whose eggs hatch sooner than their species'" with
   })
 }
 
+test "undoing a hatching can't make a later sighting count for its egg" with scenarios {
+  with_pair(() => {
+    lay_three_eggs()
+    enter(["hatch 1 1 --on 2027-01-16", "unhatched 1 --on 2027-01-18"])
+    expect run_command("undo 9") == refusal("entry 10 depends on that one, so undo it first")
+
+    enter(["undo 10", "undo 9", "hatch 1 1 --on 2027-01-15..2027-01-18"])
+    expect output_of("today").contains("chick 1: TRY THE BAND")
+  })
+}
+
+test "undoing a hatching can't turn a lost chick into a failed egg" with scenarios {
+  with_pair(() => {
+    lay_three_eggs()
+    enter(["hatch 1 1 --on 2027-01-16", "loss 1 1 --why fell"])
+    expect run_command("undo 9") == refusal("entry 10 depends on that one, so undo it first")
+  })
+}
+
 test "a nest's records are of today unless they say otherwise" with scenarios {
   with_pair(() => {
     enter(["nest M F", "egg 1", "sitting 1", "unhatched 1", "hatch 1 1"])
