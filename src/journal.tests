@@ -3,20 +3,26 @@ import ./family { Facts }
 import ./fixtures { band, between, day, egg_id, on, pair, shama, shama_timings }
 import ./nests { Loss }
 
-fn journal_with_two_eggs() -> Journal {
-  entries: List<Entry> = [
+// A journal with the male M and the female F, and then these entries.
+fn journal_of(entries: [Entry]) -> Journal {
+  first: List<Entry> = [
     :species(shama(), shama_timings),
     :bird(band("M"), shama(), Facts { sex: :male }),
     :bird(band("F"), shama(), Facts { sex: :female }),
+  ]
+
+  var journal = Journal.new()
+  for entry in first + entries { _ = journal.add(day(15), _ => entry) }
+  journal
+}
+
+fn journal_with_two_eggs() -> Journal {
+  journal_of([
     :nest(1, pair("M", "F"), day(0)),
     :egg(EggId { nest: 1, egg: 1 }, on(1)),
     :egg(EggId { nest: 1, egg: 2 }, on(2)),
     :hatch(EggId { nest: 1, egg: 2 }, on(15)),
-  ]
-
-  var journal = Journal.new()
-  for entry in entries { _ = journal.add(day(15), _ => entry) }
-  journal
+  ])
 }
 
 test "an entry can't be about tomorrow" {
@@ -72,4 +78,106 @@ test "a saved diary with every kind of entry is read, replayed and saved without
   expect journal.lines.find_where(line => line.is_undone) == 15
   expect journal.replay().family.bird(band("C")).facts.hatched == between(12, 13)
   expect json.decode_saved<Journal>(json.encode(journal)) == journal
+}
+
+// With so few nests and eggs, random steps often name the same one.
+type Few = Int where 1 <= it <= 2
+type Step = hatch(Few, Few) | find(Few, Few) | lose(Few, Few) | look(Few) | undo(Back)
+type Back = Int where 0 <= it <= 3
+
+// What the keeper meant by an entry, when he made it.
+type Meaning = hatched(EggId) | egg_lost(EggId) | chick_lost(EggId) | whole(Int, List<EggId>)
+data Said { entry: Number, day: Int, meaning: Meaning }
+type Stage = egg(last_seen: Int) | failed | chick | lost_chick
+
+fn stage_meant(standing: [Said], id: EggId) -> Stage {
+  var stage = Stage.egg(0)
+  for said in standing {
+    match said.meaning {
+      :hatched(named) if named == id => stage = :chick
+      :egg_lost(named) if named == id => stage = :failed
+      :chick_lost(named) if named == id => stage = :lost_chick
+      :whole(_, eggs) if eggs.has(id) => stage = :egg(said.day)
+      else => {}
+    }
+  }
+
+  stage
+}
+
+fn stage_shown(diary: Diary, id: EggId) -> Stage {
+  match diary.nest(id.nest).egg(id.egg).fate {
+    :incubating(seen) => :egg(seen.number)
+    :failed(_) => :failed
+    :hatched(chick) => if chick.state is :lost(_) { :lost_chick } else { :chick }
+  }
+}
+
+// Whether the keeper could only have meant the later entry as he did because of the earlier one.
+fn takes_for_granted(later: Meaning, earlier: Meaning) -> Bool {
+  match (earlier, later) {
+    (:hatched(id), :chick_lost(lost)) => id == lost
+    (:hatched(id) | :egg_lost(id), :whole(nest, _)) => id.nest == nest
+    else => false
+  }
+}
+
+// The entry that a keeper makes for a step, and what he means by it, if the step can happen.
+fn entry_for(step: Step, standing: [Said], today: Int) -> (Entry, Meaning)? {
+  match step {
+    :hatch(nest, egg) | :find(nest, egg) => {
+      id = egg_id(nest, egg)
+      if stage_meant(standing, id) is not :egg(_) { return none }
+      entry: Entry = if step is :find(_, _) { :found(id, on(today)) } else { :hatch(id, on(today)) }
+      (entry, :hatched(id))
+    }
+    :lose(nest, egg) => {
+      id = egg_id(nest, egg)
+      meaning: Meaning = match stage_meant(standing, id) {
+        :egg(_) => :egg_lost(id)
+        :chick => :chick_lost(id)
+        else => return none
+      }
+
+      (:loss(id, Loss { day: day(today) }), meaning)
+    }
+    :look(nest) => {
+      eggs = [egg_id(nest, 1), egg_id(nest, 2)].filter(id => stage_meant(standing, id) is :egg(_))
+      if eggs.is_empty() { return none }
+      (:unhatched(nest, day(today)), :whole(nest, eggs))
+    }
+    :undo(_) => none
+  }
+}
+
+test "whatever is undone, the other entries keep the meaning that they had" (steps: [Step; 16]) {
+  eggs = [egg_id(1, 1), egg_id(1, 2), egg_id(2, 1), egg_id(2, 2)]
+  var journal = journal_of(
+    [:nest(1, pair("M", "F"), day(0)), :nest(2, pair("M", "F"), day(0))]
+      + eggs.map(id => Entry.egg(id, on(0)))
+  )
+
+  var standing = List<Said>()
+  for at, step in steps {
+    today = at + 1
+    if entry_for(step, standing, today) is some((entry, meaning)) {
+      standing.push(Said { entry: journal.add(day(today), _ => entry).number, day: today, meaning })
+    } else if step is :undo(back) and back < standing.size {
+      place = standing.size - 1 - back
+      mistake = standing[place]
+      needing = standing[place + 1..].first_where(said => {
+        takes_for_granted(said.meaning, mistake.meaning)
+      })
+
+      if needing?.entry is some(later) {
+        expect journal.undo(mistake.entry) fails JournalError.needed_by(named) and named == later
+      } else {
+        _ = journal.undo(mistake.entry)
+        _ = standing.remove(place)
+      }
+    }
+
+    diary = journal.replay()
+    for id in eggs { expect stage_shown(diary, id) == stage_meant(standing, id) }
+  }
 }
