@@ -24,7 +24,8 @@
 - Learning never delays a check: eggs are watched from the earliest day that the species or the pair allows.
 - `--found` dates a hatching from the later of the egg's earliest possible day and when it was last seen whole. If the egg wasn't due yet, the keeper has to give the days. The days widen if that sighting is undone or the species' incubation is shortened, but not for what's learned of the pair afterward.
 - A `--found` that the log shows as "hatched on" was saved by an earlier version, and its days don't widen.
-- A chick hatches at age 0. One that dies still counts as a hatched egg. If its hatching is then undone, the loss becomes the egg's.
+- A chick hatches at age 0. One that dies still counts as a hatched egg.
+- A hatching, or an egg's loss, can't be undone ahead of a later `unhatched` in its nest, which would then count for that egg too. Nor can a hatching ahead of its chick's loss.
 - A chick that missed its band stays in the checks until its nest is closed, and can still be banded afterward.
 - The checks ask for a new egg while an open nest is empty, and for two days after each egg.
 - Any male and female of one species can be given a nest, even if they're related, resting or in another nest. Opening it prints their relatedness.

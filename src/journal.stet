@@ -4,7 +4,7 @@
 import json { Json }
 import ./days { Day }
 import ./diary { Diary }
-import ./entries { Entry }
+import ./entries { EggId, Entry }
 import ./nests { Number }
 
 // An entry that's undone is only struck out, so that the others keep their numbers.
@@ -108,6 +108,29 @@ pub fn Journal.undo(edit self, number: Number) -> Change {
     fail JournalError.needed_by(bad.number)
   }
 
+  if reopened_egg(line.entry, diary) is some(id) and @next_to_affect(id, number) is some(later) {
+    fail JournalError.needed_by(later)
+  }
+
   self = after
   Change { number, entry: line.entry, diary }
+}
+
+// The egg whose incubation the entry had ended, given the diary without that entry.
+fn reopened_egg(undone: Entry, diary: Diary) -> EggId? {
+  :hatch(id, _) | :found(id, _) | :loss(id, _) = undone else return none
+  egg = try (try diary.nests.get(id.nest)).eggs.get(id.egg)
+  if egg.fate is :hatched(_) { none } else { id }
+}
+
+// A sighting is of whichever eggs are incubating, and a loss is of the egg unless it has hatched.
+// So both would still be accepted without an egg's ending, but would say something else.
+fn Journal.next_to_affect(self, id: EggId, after: Number) -> Number? {
+  for at, line in @lines {
+    if at < after or line.is_undone { continue }
+    if line.entry is :unhatched(nest, _) and nest == id.nest { return at + 1 }
+    if line.entry is :loss(lost, _) and lost == id { return at + 1 }
+  }
+
+  none
 }
