@@ -75,3 +75,12 @@ test "a sitting that's dated after a hatching gives no timing" {
   expect timing(diary, diary.nest(1)).basis == :species
   expect window_of(diary, 1, 2).possible.first == day(13)
 }
+
+test "nestmates are expected to take as long as an egg that was a day outside its species' timing" {
+  expect window_of(diary_with(past_clutch([16])), 1, 3).likely == between(18, 20)
+  expect window_of(diary_with(past_clutch([10])), 1, 3).likely == between(12, 14)
+}
+
+test "an ordinary hatching doesn't hide an early one from their nestmates" {
+  expect window_of(diary_with(past_clutch([8, 12])), 1, 3).likely == between(10, 16)
+}
