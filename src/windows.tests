@@ -84,3 +84,42 @@ test "nestmates are expected to take as long as an egg that was a day outside it
 test "an ordinary hatching doesn't hide an early one from their nestmates" {
   expect window_of(diary_with(past_clutch([8, 12])), 1, 3).likely == between(10, 16)
 }
+
+// An egg's incubation from the sitting, which the keeper knows to within `doubt` days before that.
+data Taken { days: TrueDays, doubt: Doubt }
+type TrueDays = Int where 7 <= it <= 19
+type Doubt = Int where 0 <= it <= 3
+
+fn Taken.entered(self) -> Wait { Wait { least: @days - @doubt, most: @days } }
+
+// A nest of M and F whose hen sits from the day of her third egg.
+fn hatched_clutch(nest: Int, opened: Int, eggs: [Taken]) -> List<Entry> {
+  sitting = opened + 3
+  var entries = clutch(nest, opened)
+  entries.push(:sitting(nest, day(sitting)))
+  for at, taken in eggs {
+    entries.push(:hatch(egg_id(nest, at + 1), on(sitting).after(taken.entered())))
+  }
+
+  entries
+}
+
+test "what's expected of an egg agrees with each of its hatched nestmates" (
+  past: [Taken; 3],
+  nestmates: [Taken; 2],
+) {
+  hatched = nestmates[..each(1, 2)]
+  diary = diary_with(hatched_clutch(1, 0, past[..each(0, 3)]) + hatched_clutch(2, 97, hatched))
+  likely = window_of(diary, 2, 3).likely
+  (least, most) = (likely.first.number - 100, likely.last.number - 100)
+
+  for taken in hatched.map(egg => egg.entered()) {
+    expect least <= taken.most and taken.least <= most
+
+    // The species' timing is no guide to a nest that has already broken it.
+    if taken.most < 11 or taken.least > 15 { expect least < taken.least and taken.most < most }
+  }
+
+  expect hatched.any(egg => egg.entered().least - 1 <= least)
+  expect hatched.any(egg => most <= egg.days + 1)
+}
