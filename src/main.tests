@@ -170,7 +170,7 @@ test "a find allows for a pair whose eggs hatch sooner than their species'" with
     expect run_command("hatch 1 2 --found --on 2027-01-14")
       == refusal("that's before the egg was last recorded unhatched (2027-01-15)")
     enter(["hatch 1 2 --found --on 2027-01-15", "undo 10"])
-    expect output_of("nests 1").contains("laid 2027-01-03, hatched 2027-01-13..2027-01-15")
+    expect output_of("nests 1").contains("laid 2027-01-03, hatched 2027-01-12..2027-01-15")
   })
 }
 

@@ -35,14 +35,21 @@ pub fn timing(diary: Diary, nest: Nest) -> Timing {
     }
   }
 
-  if covering(incubations(nest, expected)) is some(taken) {
-    near = Wait { least: max(taken.least - nestmate_margin, 0), most: taken.most + nestmate_margin }
-    narrowed = likely.overlap(near) else near
-    if narrowed != likely { basis = :nestmates }
-    likely = narrowed
+  nestmates = incubations(nest, expected).map(taken => like_nestmate(taken, likely, expected))
+  if covering(nestmates) is some(near) and near != likely {
+    likely = near
+    basis = :nestmates
   }
 
   Timing { likely, possible: possible.including(likely), basis }
+}
+
+// As long as a nestmate took, give or take a day, but within each timing that it kept to.
+fn like_nestmate(taken: Wait, usual: Wait, expected: Wait) -> Wait {
+  near = Wait { least: max(taken.least - nestmate_margin, 0), most: taken.most + nestmate_margin }
+  if taken.overlap(expected) is none { return near }
+  bounds = if taken.overlap(usual) is none { expected } else { usual }
+  near.overlap(bounds) else panic("the nestmate's own incubation is in both")
 }
 
 // Returns none unless the egg is incubating.
