@@ -123,3 +123,10 @@ test "what's expected of an egg agrees with each of its hatched nestmates" (
   expect hatched.any(egg => egg.entered().least - 1 <= least)
   expect hatched.any(egg => most <= egg.days + 1)
 }
+
+test "an egg that was surely early or late counts for its pair, even if its day isn't known" {
+  early = hatched_clutch(1, 0, [Taken { days: 9, doubt: 1 }])
+  expect window_of(diary_with(early + clutch(2, 97)), 2, 3).possible == between(109, 115)
+  late = hatched_clutch(1, 0, [Taken { days: 19, doubt: 2 }])
+  expect window_of(diary_with(late + clutch(2, 97)), 2, 3).possible == between(111, 117)
+}
