@@ -19,9 +19,22 @@ pub data Timing { likely: Wait, possible: Wait, basis: Basis }
 
 pub data HatchWindow { likely: Span, possible: Span }
 
+// Whether one of the nest's eggs surely hatched in fewer days than this, from when it was sat on.
+spec fn has_hatched_sooner(nest: Nest, days: Int) -> Bool {
+  any _, egg in nest.eggs {
+    start = later_of(egg.laid.first, nest.sitting_since else egg.laid.first)
+    egg.fate is :hatched(chick) and 0 <= chick.hatched.last.number - start.number < days
+  }
+}
+
 pub fn timing(diary: Diary, nest: Nest) -> Timing {
   claim result.possible.least <= diary.timings(nest.species).incubation.least
   claim result.possible.most >= diary.timings(nest.species).incubation.most
+
+  // It never rules out a wait that one of the pair's own eggs has beaten.
+  claim every _, other in diary.nests {
+    if other.pair == nest.pair { not has_hatched_sooner(other, result.possible.least) }
+  }
 
   expected = diary.timings(nest.species).incubation
   var likely = expected, possible = expected, basis = Basis.species
