@@ -95,6 +95,11 @@ pub fn Wait.including(self, other: Wait) -> Wait {
   Wait { least: min(@least, other.least), most: max(@most, other.most) }
 }
 
+// Widens this just enough to have a day in common with the other.
+pub fn Wait.reaching(self, other: Wait) -> Wait {
+  Wait { least: min(@least, other.most), most: max(@most, other.least) }
+}
+
 pub fn Wait.overlap(self, other: Wait) -> Wait? {
   least = max(@least, other.least)
   most = min(@most, other.most)

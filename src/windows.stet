@@ -40,12 +40,12 @@ pub fn timing(diary: Diary, nest: Nest) -> Timing {
   var likely = expected, possible = expected, basis = Basis.species
 
   history = pair_history(diary, nest.pair, expected)
-  if covering(history) is some(learned) {
-    possible = possible.including(learned)
-    if history.size >= eggs_to_learn_from {
-      likely = learned
-      basis = :pair(history.size)
-    }
+  for taken in history { possible = possible.reaching(taken) }
+
+  exact = history.filter(taken => taken.least == taken.most)
+  if exact.size >= eggs_to_learn_from and covering(exact) is some(learned) {
+    likely = learned
+    basis = :pair(exact.size)
   }
 
   nestmates = incubations(nest, expected).map(taken => like_nestmate(taken, likely, expected))
@@ -136,13 +136,11 @@ fn incubations(nest: Nest, expected: Wait) -> List<Wait> {
   })
 }
 
-// The incubations that are known to the day, from all of the pair's nests.
+// The incubations from all of the pair's nests.
 fn pair_history(diary: Diary, pair: Pair, expected: Wait) -> List<Wait> {
   var history = List<Wait>()
   for _, nest in diary.nests {
-    if nest.pair == pair {
-      history += incubations(nest, expected).filter(wait => wait.least == wait.most)
-    }
+    if nest.pair == pair { history += incubations(nest, expected) }
   }
 
   history
