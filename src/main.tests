@@ -174,6 +174,17 @@ test "a find allows for a pair whose eggs hatch sooner than their species'" with
   })
 }
 
+test "a found chick may be older once a nestmate turns out to have hatched early" with scenarios {
+  with_pair(() => {
+    enter(["nest M F --on 2027-01-01", "egg 1 --on 2027-01-02", "egg 1 --on 2027-01-03"])
+    enter(["hatch 1 1 --found --on 2027-01-13", "hatch 1 2 --on 2027-01-12"])
+    expect output_of("today --on 2027-01-17")
+      .contains("chick 1: BAND NOW, tomorrow may be too late; band may fit 2027-01-15..2027-01-20")
+    enter(["band 1 1 C --on 2027-01-17"])
+    expect output_of("birds").contains("2027-01-10..2027-01-13")
+  })
+}
+
 test "undoing a hatching can't make a later sighting count for its egg" with scenarios {
   with_pair(() => {
     lay_three_eggs()
