@@ -31,8 +31,8 @@ spec fn band_could_fit(egg: Egg, timings: Timings, today: Day) -> Bool {
   }
 }
 
-// This goes by the species, whatever has been learned. An egg that was seen whole on a later day,
-// as it can be when the keeper asks about the past, hadn't hatched.
+// An egg that was seen whole on a later day, as it can be when the keeper asks about the past,
+// hadn't hatched.
 spec fn could_have_hatched(egg: Egg, incubation: Wait, today: Day) -> Bool {
   egg.fate is :incubating(last_seen)
     and last_seen <= today
@@ -61,9 +61,18 @@ spec fn needs_a_look(egg: Egg, timings: Timings, today: Day) -> Bool {
   band_could_fit(egg, timings, today) or could_have_hatched(egg, timings.incubation, today)
 }
 
+// The species' timings, with an incubation that also allows for all that the pair's eggs have
+// shown.
+spec fn timings_in(diary: Diary, nest: Nest) -> Timings? {
+  Timings {
+    ..try diary.species.get(nest.species),
+    incubation: windows.timing(diary, nest).possible,
+  }
+}
+
 spec fn covers(found: [Check], diary: Diary, number: Number, nest: Nest, today: Day) -> Bool {
   every egg_number, egg in nest.eggs {
-    if diary.species.get(nest.species) is some(timings) and needs_a_look(egg, timings, today) {
+    if timings_in(diary, nest) is some(timings) and needs_a_look(egg, timings, today) {
       any one in found {
         one.nest == number and one.egg == egg_number and is_enough(one.task, egg, timings, today)
       }
@@ -111,7 +120,7 @@ fn nest_checks(diary: Diary, number: Number, nest: Nest, today: Day) -> List<Che
 }
 
 fn egg_task(diary: Diary, nest: Nest, egg: Egg, today: Day) -> Task? {
-  claim if diary.species.get(nest.species) is some(timings) and needs_a_look(egg, timings, today) {
+  claim if timings_in(diary, nest) is some(timings) and needs_a_look(egg, timings, today) {
     result is some(chosen) and is_enough(chosen, egg, timings, today)
   }
 

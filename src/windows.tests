@@ -1,6 +1,8 @@
 import ./entries { Entry }
 import ./family { Facts }
 import ./fixtures { band, between, clutch, day, diary_with, egg_id, on, shama }
+import ./views/check_report
+import ./views/nest_report
 
 fn window_of(diary: Diary, number: Int, egg: Int) -> HatchWindow {
   nest = diary.nest(number)
@@ -129,4 +131,36 @@ test "an egg that was surely early or late counts for its pair, even if its day 
   expect window_of(diary_with(early + clutch(2, 97)), 2, 3).possible == between(109, 115)
   late = hatched_clutch(1, 0, [Taken { days: 19, doubt: 2 }])
   expect window_of(diary_with(late + clutch(2, 97)), 2, 3).possible == between(111, 117)
+}
+
+// Enters the hatchings of nest 2's first three eggs in this order. It has a fourth, to be watched.
+fn with_hatchings(take diary: Diary, eggs: [(Taken, Bool); 3], order: [Int; 3]) -> Diary {
+  for egg in order {
+    (taken, was_found) = eggs[egg - 1]
+    id = egg_id(2, egg)
+    if was_found {
+      // He finds it no sooner than its species is watched for, so no find is refused.
+      found = day(max(100 + taken.days, 97 + egg + 11))
+      diary.apply(:found(id, days_until_found(diary, id, found)))
+    } else {
+      diary.apply(:hatch(id, on(100).after(taken.entered())))
+    }
+  }
+
+  diary
+}
+
+test "the same hatchings give the same windows and checks, in whichever order they're entered" (
+  past: [Taken; 3],
+  eggs: [(Taken, Bool); 3],
+) {
+  var start = diary_with(hatched_clutch(1, 0, past[..each(0, 3)]) + hatched_clutch(2, 97, []))
+  start.apply(:egg(egg_id(2, 4), on(101)))
+  one = with_hatchings(start, eggs, [1, 2, 3])
+  other = with_hatchings(start, eggs, each([3, 2, 1], [2, 3, 1]))
+
+  expect nest_report.one_nest(one, 2) == nest_report.one_nest(other, 2)
+  for today in 105..=120 {
+    expect check_report.day_checks(one, day(today)) == check_report.day_checks(other, day(today))
+  }
 }
