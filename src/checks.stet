@@ -127,8 +127,8 @@ fn egg_task(diary: Diary, nest: Nest, egg: Egg, today: Day) -> Task? {
   match egg.fate {
     :incubating(_) => hatch_task(try windows.hatch_window(diary, nest, egg), today)
     :hatched(chick) if chick.state is :unbanded => {
-      timings = diary.timings(nest.species)
-      task = band_task(chick.days_hatched(egg.laid, timings.incubation), timings.band_age, today)
+      hatched = windows.days_hatched(diary, nest, egg, chick)
+      task = band_task(hatched, diary.timings(nest.species).band_age, today)
 
       // Closing the nest is how the keeper accepts that a band was missed.
       if task is :band_missed and nest.closed is not none { none } else { task }

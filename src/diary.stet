@@ -1,9 +1,10 @@
 // What the diary's entries add up to: its species, its nests and its family tree.
-import ./days { Day, Wait }
+import ./days { Day, Span, Wait }
 import ./entries { EggId, Entry, Limit, Timings }
 import ./family { Facts, Family, FamilyError }
 import ./names { Band, SpeciesName }
 import ./nests { Chick, Egg, Nest, Number, Pair, keeps_eggs }
+import ./windows
 
 const first_cousins: Limit = 12.5
 
@@ -217,11 +218,15 @@ fn Diary.band_chick(edit self, id: EggId, band: Band, day: Day) {
       and bird.facts.mother == home.pair.mother
   }
 
-  incubation = @timings(@nest(id.nest).species).incubation
+  hatched = @days_hatched(id, day)
   edit nest = @nests.get(id.nest) else fail DiaryError.no_such_nest(id.nest)
-  chick = nest.unbanded_chick(id.egg, day)
-  hatched = chick.days_hatched(nest.egg(id.egg).laid, incubation)
   facts = Facts { hatched, father: nest.pair.father, mother: nest.pair.mother }
   @family.add(band, nest.species, facts)
   nest.band(id.egg, band, day)
+}
+
+// Fails unless the chick can be banded on this day.
+fn Diary.days_hatched(self, id: EggId, day: Day) -> Span {
+  nest = @nest(id.nest)
+  windows.days_hatched(self, nest, nest.egg(id.egg), nest.unbanded_chick(id.egg, day))
 }

@@ -152,14 +152,21 @@ test "a found chick may be older once a mistaken sighting of its egg is undone" 
 test "a found chick may be older once its species' incubation is corrected" with scenarios {
   with_pair(() => {
     lay_three_eggs()
-    enter(["unhatched 1 --on 2027-01-11", "hatch 1 1 --found --on 2027-01-14"])
+    enter(["unhatched 1 --on 2027-01-11", "hatch 1 1 --found --on 2027-01-15"])
     expect output_of("today --on 2027-01-16").contains("chick 1: too young to band")
     enter([add_species.replace("11-15", "8-15")])
     expect output_of("today --on 2027-01-16").contains("chick 1: TRY THE BAND")
     expect output_of("nests 1")
-      .contains("hatched 2027-01-11..2027-01-14, band may fit 2027-01-16..2027-01-21")
+      .contains("hatched 2027-01-11..2027-01-15, band may fit 2027-01-16..2027-01-22")
     enter(["band 1 1 C"])
-    expect output_of("birds").contains("2027-01-11..2027-01-14")
+    expect output_of("birds").contains("2027-01-11..2027-01-15")
+  })
+}
+
+test "a find that's early for its sitting is itself a sign of an early nest" with scenarios {
+  with_pair(() => {
+    lay_three_eggs()
+    expect output_of("hatch 1 1 --found --on 2027-01-14").contains("hatched 2027-01-11..2027-01-14")
   })
 }
 

@@ -24,12 +24,12 @@ pub data Egg { laid: Span, fate: Fate }
 pub type Fate = incubating(last_seen: Day) | failed(Loss) | hatched(Chick)
 
 pub data Chick {
-  hatched: Span,  // as it was entered; days_hatched also allows for timings that were corrected
+  hatched: Span,             // as it was entered; days_hatched also allows for what's known since
   found_after: Day? = none,  // if nobody saw it hatch, when its egg was last seen whole
   state: ChickState = :unbanded,
 }
 
-// A chick that was found may be older than it seemed, if its species turns out to hatch sooner.
+// A chick that was found may be older than it seemed, if the incubation turns out to be shorter.
 pub fn Chick.days_hatched(self, laid: Span, incubation: Wait) -> Span {
   last_seen = @found_after else return @hatched
   earliest = later_of(laid.first.plus(incubation.least), last_seen)
@@ -39,7 +39,7 @@ pub fn Chick.days_hatched(self, laid: Span, incubation: Wait) -> Span {
 pub type ChickState = unbanded | banded(Band) | lost(Loss)
 
 // Whether the egg's records leave this day open for its hatching. For a chick that was found, that
-// takes for granted that it didn't hatch sooner than its species can.
+// takes for granted that it didn't hatch sooner than this incubation.
 pub spec fn Egg.allows_hatching(self, day: Day, incubation: Wait) -> Bool {
   match @fate {
     :incubating(last_seen) => last_seen <= day

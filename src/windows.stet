@@ -3,7 +3,7 @@
 import ./days { Day, Span, Wait, earlier_of, later_of }
 import ./diary { Diary }
 import ./entries { EggId }
-import ./nests { Egg, Nest, NestError, Pair }
+import ./nests { Chick, Egg, Nest, NestError, Pair }
 
 // One or two eggs could be a fluke.
 const eggs_to_learn_from = 3
@@ -81,6 +81,12 @@ pub fn hatch_window(diary: Diary, nest: Nest, egg: Egg) -> HatchWindow? {
   }
 }
 
+// A chick that was found may have hatched on any day that its egg would now be watched on.
+pub fn days_hatched(diary: Diary, nest: Nest, egg: Egg, chick: Chick) -> Span {
+  if chick.found_after is none { return chick.hatched }
+  chick.days_hatched(egg.laid, timing(diary, nest).possible)
+}
+
 pub data FoundEarly {}
 
 pub FoundEarly is Shown {
@@ -132,7 +138,12 @@ fn incubation_start(nest: Nest, egg: Egg) -> Span {
 fn incubations(nest: Nest, expected: Wait) -> List<Wait> {
   nest.eggs.filter_map((_, egg) => {
     :hatched(chick) = egg.fate else return none
-    incubation_start(nest, egg).wait_until(chick.days_hatched(egg.laid, expected))
+    taken = try incubation_start(nest, egg).wait_until(chick.days_hatched(egg.laid, expected))
+    if chick.found_after is none { return taken }
+
+    // A find's first day came from these timings. If it counted as a sign of an early pair, each
+    // find would make the next one earlier.
+    Wait { ..taken, least: max(taken.least, min(expected.least, taken.most)) }
   })
 }
 

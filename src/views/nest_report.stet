@@ -1,9 +1,8 @@
 // The list of nests, and one nest egg by egg.
 import unicode
-import /src/days { Span }
 import /src/diary { Diary }
 import /src/nests { Chick, Egg, Nest, Number }
-import /src/windows
+import /src/windows { days_hatched }
 import ./log
 
 pub fn all_nests(diary: Diary) -> Text {
@@ -57,10 +56,6 @@ internal fn hatch_dates(diary: Diary, nest: Nest, egg: Egg) -> Text {
   window = windows.hatch_window(diary, nest, egg) else panic("the egg is incubating")
   if window.likely == window.possible { return "due {window.likely}" }
   "due {window.likely} (possible {window.possible})"
-}
-
-fn days_hatched(diary: Diary, nest: Nest, egg: Egg, chick: Chick) -> Span {
-  chick.days_hatched(egg.laid, diary.timings(nest.species).incubation)
 }
 
 internal fn band_dates(diary: Diary, nest: Nest, egg: Egg, chick: Chick) -> Text {
