@@ -192,6 +192,17 @@ test "a found chick may be older once a nestmate turns out to have hatched early
   })
 }
 
+test "a pair's timing is learned from a keeper who looks every day and uses --found"
+    with scenarios {
+  with_pair(() => {
+    lay_three_eggs()
+    enter(["unhatched 1 --on 2027-01-16"])
+    for egg in 1..=3 { enter(["hatch 1 {egg} --found --on 2027-01-17"]) }
+    enter(["nest M F"])
+    expect output_of("egg 2").contains("Expecting 12-13 days of incubation, from 3 of this pair's")
+  })
+}
+
 test "undoing a hatching can't make a later sighting count for its egg" with scenarios {
   with_pair(() => {
     lay_three_eggs()
