@@ -164,3 +164,39 @@ test "the same hatchings give the same windows and checks, in whichever order th
     expect check_report.day_checks(one, day(today)) == check_report.day_checks(other, day(today))
   }
 }
+
+// How a keeper who looks every morning enters a chick that wasn't there the day before.
+type Habit = finds | gives_both_days | knows_the_day
+type UsualDays = Int where 11 <= it <= 15
+
+test "daily visits teach a pair's true timing to within a day, however they're entered" (
+  true_days: [UsualDays; 3],
+  habit: Habit,
+  is_before_morning: Bool,
+) {
+  var diary = diary_with(hatched_clutch(1, 0, []))
+  for today in 12..=19 {
+    for at, days in true_days {
+      is_next_day = not is_before_morning and habit is not :knows_the_day
+      if today != 3 + days + (if is_next_day { 1 } else { 0 }) { continue }
+
+      id = egg_id(1, at + 1)
+      diary.apply(match habit {
+        :finds => :found(id, days_until_found(diary, id, day(today)))
+        :gives_both_days => :hatch(id, between(today - 1, today))
+        :knows_the_day => :hatch(id, on(today))
+      })
+    }
+
+    if habit is :finds and diary.nest(1).tally().incubating > 0 {
+      diary.apply(:unhatched(1, day(today)))
+    }
+  }
+
+  for entry in clutch(2, 97) { diary.apply(entry) }
+  learned = timing(diary, diary.nest(2))
+  expect learned.basis == :pair(3)
+  for days in true_days { expect learned.likely.least <= days <= learned.likely.most }
+  expect true_days.any(days => days - 1 <= learned.likely.least)
+  expect true_days.any(days => learned.likely.most <= days + 1)
+}
