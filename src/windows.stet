@@ -8,6 +8,9 @@ import ./nests { Chick, Egg, Nest, NestError, Pair }
 // One or two eggs could be a fluke.
 const eggs_to_learn_from = 3
 
+// Even a keeper who looks every day only knows a hatching to within this.
+const days_between_visits = 1
+
 // How much longer or shorter an egg's incubation is likely to be than its nestmates'.
 const nestmate_margin = 1
 
@@ -42,10 +45,11 @@ pub fn timing(diary: Diary, nest: Nest) -> Timing {
   history = pair_history(diary, nest.pair, expected)
   for taken in history { possible = possible.reaching(taken) }
 
-  exact = history.filter(taken => taken.least == taken.most)
-  if exact.size >= eggs_to_learn_from and covering(exact) is some(learned) {
+  lessons = history.filter(taken => taken.most - taken.least <= days_between_visits)
+  if lessons.size >= eggs_to_learn_from and covering(lessons) is some(learned) {
     likely = learned
-    basis = :pair(exact.size)
+    possible = possible.including(learned)
+    basis = :pair(lessons.size)
   }
 
   nestmates = incubations(nest, expected).map(taken => like_nestmate(taken, likely, expected))
