@@ -37,6 +37,10 @@ fn refusal(message: Str) -> CommandResult {
   CommandResult { exit_code: 1, stderr: "songbird: {message}\n" }
 }
 
+fn no_diary() -> CommandResult {
+  refusal("there's no diary at songbird-diary.json; the species command starts one")
+}
+
 test "entries are saved, listed and undone" with scenarios {
   with_pair(() => {
     expect output_of("bird 'jv 1' Shama --father m") == "Entry 4: shama JV-1 added, father M\n"
@@ -71,12 +75,18 @@ test "a refused command says why, and changes nothing" with scenarios {
 
 test "a missing or damaged diary is never taken for an empty one" with scenarios {
   with_empty_folder(() => {
-    expect run_command("log")
-      == refusal("there's no diary at songbird-diary.json; the species command starts one")
+    expect run_command("log") == no_diary()
 
     write_file("songbird-diary.json", `{"lines": [`)
     expect run_command(add_species).stderr.starts_with("songbird: the diary can't be read: ")
     expect read_file("songbird-diary.json") == `{"lines": [`
+  })
+}
+
+test "setting the limit in the wrong folder doesn't start a second diary" with scenarios {
+  with_empty_folder(() => {
+    expect run_command("limit 6.25") == no_diary()
+    expect run_command("today") == no_diary()
   })
 }
 
