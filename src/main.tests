@@ -557,6 +557,23 @@ test "the log holds just the accepted entries, and marks just those that were un
   })
 }
 
+test "where there's no diary, only the species command starts one, and it says so" with scenarios {
+  others: List<Str> = [
+    "limit 1", "undo 1", "sitting 1", "today", "nests", "birds", "tree A", "pairs", "related A B",
+  ]
+
+  with_empty_folder(() => {
+    for command in others + Attempt.all.map(attempt => attempt.arguments) {
+      expect run_command(command) == no_diary()
+      expect read_file("songbird-diary.json") is none
+    }
+
+    expect output_of(add_species)
+      .starts_with("Started a new diary at songbird-diary.json.\nEntry 1: ")
+    expect output_of(add_species).starts_with("Entry 2: ")
+  })
+}
+
 table Concurrent | arguments: Str {
   add_male       | "bird A shama --sex male"
   add_female     | "bird A shama --sex female --mother F"
