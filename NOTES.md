@@ -36,4 +36,4 @@
 - A bird's sex can be corrected until it has a nest or a chick.
 - New timings for a species apply to its existing nests and birds too.
 - `today --on` and `pairs --on` use every record, even for a date in the past.
-- A report on a missing diary is an error, so that a run in the wrong folder can't say that there's nothing to check.
+- Only `species` starts a diary, and it says so. Any other command fails without one, so that a run in the wrong folder can't say that there's nothing to check.

@@ -27,7 +27,7 @@ type Session { path: Path, today: Day }
 fn Session.run(self, command: Command) -> Text {
   match command {
     :today(given) => check_report.day_checks(@diary(), given.on else @today)
-    :species(name, given) => @record(_ => :species(name, given.timings()))
+    :species(name, given) => @record(_ => :species(name, given.timings()), may_start: true)
     :bird(band, species, given) => @record(_ => :bird(band, species, given.facts()))
     :update(band, given) => @record(_ => :update(band, given.facts()))
     :gone(band, given) => @record(_ => :gone(band, given.on else @today))
@@ -68,9 +68,16 @@ fn Session.run(self, command: Command) -> Text {
 
 fn Session.diary(self) -> Diary { store.load(@path).replay() }
 
-fn Session.record<E>(self, write: pure fn(Diary) -> Entry fails E) -> Text {
-  change = store.change(@path, journal => journal.add(@today, write))
-  var receipt = "Entry {change.number}: {log.describe(change.entry)}\n"
+fn Session.record<E>(
+  self,
+  write: pure fn(Diary) -> Entry fails E,
+  may_start: Bool = false,
+) -> Text {
+  change = store.change(@path, journal => journal.add(@today, write), may_start)
+
+  // The keeper may have meant to correct a species, and be in the wrong folder.
+  var receipt = if change.number == 1 { "Started a new diary at {@path}.\n" } else { "" }
+  receipt += "Entry {change.number}: {log.describe(change.entry)}\n"
   if change.entry.nest_number() is some(nest) {
     receipt += nest_report.one_nest(change.diary, nest)
   }

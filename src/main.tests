@@ -92,9 +92,10 @@ test "setting the limit in the wrong folder doesn't start a second diary" with s
 
 test "the keeper can choose the diary's file" with scenarios {
   with_empty_folder(() => {
+    enter(["SONGBIRD_DIARY=a.json {add_species}", "{add_species} --diary b.json"])
     enter(["SONGBIRD_DIARY=a.json limit 1", "SONGBIRD_DIARY=a.json limit 2 --diary b.json"])
-    expect output_of("--diary a.json log") == "1. relatedness limit set to 1%\n"
-    expect output_of("--diary b.json log") == "1. relatedness limit set to 2%\n"
+    expect output_of("--diary a.json log").lines()[1..] == ["2. relatedness limit set to 1%"]
+    expect output_of("--diary b.json log").lines()[1..] == ["2. relatedness limit set to 2%"]
   })
 }
 

@@ -24,9 +24,14 @@ pub fn load(path: Path) -> Journal {
 }
 
 // Saves the whole change or none of it, while other runs wait.
-pub fn change<E>(path: Path, make_change: pure fn(edit Journal) -> Change fails E) -> Change {
+pub fn change<E>(
+  path: Path,
+  make_change: pure fn(edit Journal) -> Change fails E,
+  may_start: Bool = false,
+) -> Change {
   var made: Change? = none
   io.update(path, contents => {
+    if contents is none and not may_start { fail StoreError.no_diary("{path}") }
     var journal = if contents is some(saved) { decode(saved) } else { Journal.new() }
     made = change_journal(edit journal, make_change)
     "{json.pretty(json.encode(journal))}\n".into_bytes()

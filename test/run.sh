@@ -28,8 +28,9 @@ expect_exit 1 "$PROGRAM" bird m shama
 expect_text err 'band M already belongs to a bird'
 
 mkdir elsewhere
+cp songbird-diary.json elsewhere/diary.json
 expect_exit 0 "$PROGRAM" --diary elsewhere/diary.json limit 5
-expect_exit 0 env SONGBIRD_DIARY=elsewhere/diary.json "$PROGRAM" undo 1
+expect_exit 0 env SONGBIRD_DIARY=elsewhere/diary.json "$PROGRAM" undo 4
 expect_text out 'limit set to 5%'
 
 expect_exit 2 "$PROGRAM" limit 101
