@@ -43,7 +43,11 @@ pub fn timing(diary: Diary, nest: Nest) -> Timing {
   var likely = expected, possible = expected, basis = Basis.species
 
   history = pair_history(diary, nest.pair, expected)
-  for taken in history { possible = possible.reaching(taken) }
+  for at, taken in history {
+    invariant every done in history[..at] { possible.least <= done.most }
+
+    possible = possible.reaching(taken)
+  }
 
   lessons = history.filter(taken => taken.most - taken.least <= days_between_visits)
   if lessons.size >= eggs_to_learn_from and covering(lessons) is some(learned) {
@@ -58,7 +62,9 @@ pub fn timing(diary: Diary, nest: Nest) -> Timing {
     basis = :nestmates
   }
 
-  Timing { likely, possible: possible.including(likely), basis }
+  possible = possible.including(likely)
+  prove every taken in history { possible.least <= taken.most }
+  Timing { likely, possible, basis }
 }
 
 // As long as a nestmate took, give or take a day, but within each timing that it kept to.
@@ -140,6 +146,12 @@ fn incubation_start(nest: Nest, egg: Egg) -> Span {
 
 // How long each of the nest's hatched eggs took, as closely as the records say.
 fn incubations(nest: Nest, expected: Wait) -> List<Wait> {
+  claim every days: Int {
+    if has_hatched_sooner(nest, days) {
+      any taken in result { taken.most < days }
+    }
+  }
+
   nest.eggs.filter_map((_, egg) => {
     :hatched(chick) = egg.fate else return none
     taken = try incubation_start(nest, egg).wait_until(chick.days_hatched(egg.laid, expected))
@@ -153,6 +165,14 @@ fn incubations(nest: Nest, expected: Wait) -> List<Wait> {
 
 // The incubations from all of the pair's nests.
 fn pair_history(diary: Diary, pair: Pair, expected: Wait) -> List<Wait> {
+  claim every _, other in diary.nests {
+    every days: Int {
+      if other.pair == pair and has_hatched_sooner(other, days) {
+        any taken in result { taken.most < days }
+      }
+    }
+  }
+
   var history = List<Wait>()
   for _, nest in diary.nests {
     if nest.pair == pair { history += incubations(nest, expected) }
