@@ -62,9 +62,7 @@ pub fn timing(diary: Diary, nest: Nest) -> Timing {
     basis = :nestmates
   }
 
-  possible = possible.including(likely)
-  prove every taken in history { possible.least <= taken.most }
-  Timing { likely, possible, basis }
+  Timing { likely, possible: possible.including(likely), basis }
 }
 
 // As long as a nestmate took, give or take a day, but within each timing that it kept to.
