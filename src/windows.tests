@@ -200,3 +200,14 @@ test "daily visits teach a pair's true timing to within a day, however they're e
   expect true_days.any(days => days - 1 <= learned.likely.least)
   expect true_days.any(days => learned.likely.most <= days + 1)
 }
+
+test "a chick that's found days after it hatched doesn't spoil an early pair's timing" {
+  (days, days_away) = (each(7..=11), each(2..=6))
+  var diary = diary_with(past_clutch([days, days, days]) + hatched_clutch(2, 97, []))
+  id = egg_id(2, 3)
+  diary.apply(:found(id, days_until_found(diary, id, day(100 + days + days_away))))
+  expect window_of(diary, 2, 2).likely == on(100 + days)
+
+  for entry in clutch(3, 197) { diary.apply(entry) }
+  expect window_of(diary, 3, 3).likely == on(200 + days)
+}
