@@ -20,8 +20,8 @@
 - Bands ignore case, and a space is the same as a hyphen. They're ASCII, unique across species, and never reused. Species' names are compared in the same way.
 - A record is refused if it's in the future or contradicts its nest's other records, and never for being earlier or later than expected.
 - Incubation counts from the later of an egg's laying and the hen's sitting. If no sitting is recorded, it may have started on any day up to the last egg.
-- A pair's own timing replaces its species' as the likely window once three of its eggs have incubations known to within a day, as they are if the sitting is recorded and `unhatched` is entered the day before a find. After one egg hatches, its nestmates are expected to take as long, give or take a day, but within the pair's or the species' timing if that egg kept to it.
-- In learning a timing, a find isn't taken to be quicker than its species unless it has to be, and then counts as hatched on the day that it was found.
+- A pair's own timing replaces its species' as the likely window once three of its eggs have incubations known to within a day, as they are if the sitting is recorded and `unhatched` is entered the day before a find. After one egg hatches, its nestmates are expected to take as long, give or take a day. If it kept to its species' timing, they're held to that too, or to the pair's if it kept to both.
+- In learning a timing, a find isn't taken to be quicker than both its species and the quickest that any of its pair's eggs has surely been.
 - Learning never delays a check: eggs are watched from the earliest day that the species or the pair allows. For that, a hatching whose day isn't known counts as on its latest.
 - `--found` dates a hatching from the later of the egg's earliest possible day and when it was last seen whole. If the egg wasn't due yet, the keeper has to give the days. The days widen if that sighting is undone, the species' incubation is shortened, or any of the pair's eggs turns out to have hatched early, even this one.
 - A bird in the family tree keeps the hatch days that it had when it was banded, unless `update` changes them.

@@ -40,23 +40,18 @@ pub fn timing(diary: Diary, nest: Nest) -> Timing {
   }
 
   expected = diary.timings(nest.species).incubation
-  var likely = expected, possible = expected, basis = Basis.species
+  shown = widened_by(pair_history(diary, nest.pair, expected), expected)
+  var likely = expected, possible = shown, basis = Basis.species
 
-  history = pair_history(diary, nest.pair, expected)
-  for at, taken in history {
-    invariant every done in history[..at] { possible.least <= done.most }
-
-    possible = possible.reaching(taken)
-  }
-
-  lessons = history.filter(taken => taken.most - taken.least <= days_between_visits)
+  lessons = pair_history(diary, nest.pair, shown)
+    .filter(taken => taken.most - taken.least <= days_between_visits)
   if lessons.size >= eggs_to_learn_from and covering(lessons) is some(learned) {
     likely = learned
     possible = possible.including(learned)
     basis = :pair(lessons.size)
   }
 
-  nestmates = incubations(nest, expected).map(taken => like_nestmate(taken, likely, expected))
+  nestmates = incubations(nest, shown).map(taken => like_nestmate(taken, likely, expected))
   if covering(nestmates) is some(near) and near != likely {
     likely = near
     basis = :nestmates
@@ -65,7 +60,18 @@ pub fn timing(diary: Diary, nest: Nest) -> Timing {
   Timing { likely, possible: possible.including(likely), basis }
 }
 
-// As long as a nestmate took, give or take a day, but within each timing that it kept to.
+// The species' incubation, stretched as far as these hatchings prove that it has to be.
+fn widened_by(history: [Wait], expected: Wait) -> Wait {
+  claim result.least <= expected.least and result.most >= expected.most
+  claim every taken in history { result.least <= taken.most }
+
+  var shown = expected
+  for taken in history { shown = shown.reaching(taken) }
+  shown
+}
+
+// As long as a nestmate took, give or take a day. One that kept to its species' timing also holds
+// them to that, or to their pair's if it kept to both.
 fn like_nestmate(taken: Wait, usual: Wait, expected: Wait) -> Wait {
   near = Wait { least: max(taken.least - nestmate_margin, 0), most: taken.most + nestmate_margin }
   if taken.overlap(expected) is none { return near }
@@ -142,7 +148,8 @@ fn incubation_start(nest: Nest, egg: Egg) -> Span {
   Span { first: egg.laid.first, last }
 }
 
-// How long each of the nest's hatched eggs took, as closely as the records say.
+// How long each of the nest's hatched eggs took, as closely as the records say. A find is taken to
+// be no quicker than `expected`, if it can be.
 fn incubations(nest: Nest, expected: Wait) -> List<Wait> {
   claim every days: Int {
     if has_hatched_sooner(nest, days) {
@@ -155,7 +162,7 @@ fn incubations(nest: Nest, expected: Wait) -> List<Wait> {
     taken = try incubation_start(nest, egg).wait_until(chick.days_hatched(egg.laid, expected))
     if chick.found_after is none { return taken }
 
-    // A find's first day came from these timings. If it counted as a sign of an early pair, each
+    // Its saved first day came from these timings. If that counted as a sign of an early pair, each
     // find would make the next one earlier.
     Wait { ..taken, least: max(taken.least, min(expected.least, taken.most)) }
   })

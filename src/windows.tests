@@ -206,7 +206,11 @@ test "a chick that's found days after it hatched doesn't spoil an early pair's t
   var diary = diary_with(past_clutch([days, days, days]) + hatched_clutch(2, 97, []))
   id = egg_id(2, 3)
   diary.apply(:found(id, days_until_found(diary, id, day(100 + days + days_away))))
-  expect window_of(diary, 2, 2).likely == on(100 + days)
+
+  // A find that's sooner than the species allows gives its nestmates a day each way.
+  found = 100 + days + days_away
+  nestmates = if found < 111 { between(100 + days - 1, found + 1) } else { on(100 + days) }
+  expect window_of(diary, 2, 2).likely == nestmates
 
   for entry in clutch(3, 197) { diary.apply(entry) }
   expect window_of(diary, 3, 3).likely == on(200 + days)
