@@ -1,7 +1,8 @@
 # Notes
 
 ## Open questions
-- **May a found chick have hatched sooner than its species can?** `--found` assumes not, unless its pair has done so before. If it did, its checks start late, which breaks rule 1. Without that assumption, a chick whose egg wasn't seen since its laying would be due for a band on the day that it's found. The keeper can give the days himself, or shorten the species' incubation.
+- **May a found chick have hatched sooner than its species can?** `--found` assumes not, unless one of its pair's eggs surely has. If it did, its checks start late, which breaks rule 1, and nothing warns of it: a chick that's found on its egg's first due day is shown as hatched on just that day. Without that assumption, a chick whose egg wasn't seen since its laying would be due for a band on the day that it's found. The keeper can give the days himself, or shorten the species' incubation.
+- **Should a plain `hatch` mean that the chick hatched today?** It does, so a keeper who forgets `--found` gets band days that may be too late. The other way is to make `--found` the default, and ask for `--on` when he knows the day.
 - **May a pair with unknown parents be recommended?** Two bought birds could be brother and sister. So such pairs are ranked in a list of their own, marked unknown, and aren't called recommended. A recommendation needs all four parents on record.
 - **What is the relatedness limit?** The spec gives no number. It starts at 12.5% (first cousins), and the keeper can change it. A pair exactly at the limit is allowed.
 - **When does a rest start?** Parents go on feeding long after banding, so it starts on the day that the keeper closes the nest.

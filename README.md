@@ -27,7 +27,7 @@ That prints:
       nest 1 (JV-1 x JV-2), chick 1: BAND today; band fits 2027-01-06..2027-01-07 (may fit 2027-01-05..2027-01-08)
       nest 1 (JV-1 x JV-2), egg 2: overdue: candle it, or record its hatching or loss; due 2026-12-31..2027-01-02 (possible 2026-12-31..2027-01-03)
 
-**Use `--found` unless you know that the chick hatched that day,** or it may be older than the diary thinks. If you can't tell which egg hatched, name the oldest.
+**Use `--found` unless you know that the chick hatched that day,** or it may be older than the diary thinks. If you can't tell which egg hatched, name the oldest. To teach the diary a pair's timing, record the sitting, and enter `unhatched` each day that eggs are due.
 
     songbird band 1 1 JV-3 --on 2027-01-06        # the chick joins the family tree
     songbird loss 1 2 --why infertile --on 2027-01-06
@@ -50,16 +50,16 @@ Use `gone` for a banded bird that dies or is sold. To enter a bought bird's ance
     songbird log
     songbird undo 14
 
-An entry can be undone unless a later one depends on it. The exit code is 1 if a command is refused or the diary can't be read or saved, 2 for a wrong command line, and 3 if only the output was lost.
+An entry can be undone unless a later one depends on it. So to correct a hatching, first undo that nest's later `unhatched` entries, and enter them again afterward. The exit code is 1 if a command is refused or the diary can't be read or saved, 2 for a wrong command line, and 3 if only the output was lost.
 
 ## What's proved, and what's tested
 The numbers are those of the rules in NOTES.md. No proof says that a command can't crash.
 
 **Banding (1)**
-- Proved: if what you enter is true, no entry rules out the day that a chick really hatched. For `--found`, that takes for granted that the egg didn't hatch sooner than its species can.
-- Proved: the day's checks ask for a band on every day that a living, unbanded chick could be the right age, and warn you on any day that could be its last. They include each incubating egg from the first day that its species could hatch, whatever the pair's history.
+- Proved: if what you enter is true, no entry rules out the day that a chick really hatched. For `--found`, that takes for granted that the egg didn't hatch sooner than its species can, or than one of its pair's eggs surely has.
+- Proved: the day's checks ask for a band on every day that a living, unbanded chick could be the right age, and warn you on any day that could be its last. They include each incubating egg from the first day that its species could hatch, or sooner if one of its pair's eggs surely has.
 - Proved: the report has a line for each check that's due, ahead of "Coming up".
-- Only tested: that the recorded days are no wider than they need be, how the likely days narrow, and the dates printed beside a check. One test follows chicks with known hatch days through random visits to their bands.
+- Only tested: that an undo leaves the other entries meaning what they did, that the order in which you enter hatchings makes no difference, that the recorded days are no wider than they need be, how the likely days narrow, and the dates printed beside a check. One test follows chicks with known hatch days through random visits to their bands.
 
 **Eggs and bands (2, 3)**
 - Proved: each egg is counted under its own fate, and the counts add up to those laid. Short of an undo, no egg disappears or has two endings. A closed nest has none incubating.
