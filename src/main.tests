@@ -90,6 +90,14 @@ test "setting the limit in the wrong folder doesn't start a second diary" with s
   })
 }
 
+test "a no-break space in a species' name is just a space" with scenarios {
+  with_pair(() => {
+    timings = "--incubation 11-15 --band 5-7 --rest 30 --adult 300"
+    expect run_command("species {timings} -- '-\u{a0}-'").exit_code == 2
+    enter(["species 'murai\u{a0}batu' {timings}", "bird A murai-batu"])
+  })
+}
+
 test "the keeper can choose the diary's file" with scenarios {
   with_empty_folder(() => {
     enter(["SONGBIRD_DIARY=a.json {add_species}", "{add_species} --diary b.json"])
