@@ -16,3 +16,31 @@ test "a name that was accepted reads back the same" (text: Text) {
   if Band.read(text) is some(band) { expect Band.read("{band}") == band }
   if SpeciesName.read(text) is some(name) { expect SpeciesName.read("{name}") == name }
 }
+
+// Separators, spaces, accents, and letters whose case is irregular.
+const awkward: List<Str> = [
+  "",
+  "a",
+  "-",
+  " ",
+  "\u{a0}",
+  "\u{2003}",
+  "\u{3000}",
+  "\u{301}",
+  "\u{200b}",
+  "İ",
+  "ß",
+  "Σ",
+]
+
+test "a name of awkward characters is saved in a form that reads back, with no space in it" {
+  for a in awkward {
+    for b in awkward {
+      for c in awkward {
+        name = SpeciesName.read("{a}{b}{c}") else continue
+        expect SpeciesName.read("{name}") == name
+        expect not "{name}".char_list().any(char => char.is_space())
+      }
+    }
+  }
+}
