@@ -1,6 +1,6 @@
 import ./entries { EggId }
 import ./family { Facts }
-import ./fixtures { band, between, day, egg_id, on, pair, shama, shama_timings }
+import ./fixtures { band, between, day, egg_id, on, pair, shama, shama_timings, species_name }
 import ./nests { Loss }
 
 // A journal with the male M and the female F, and then these entries.
@@ -180,4 +180,11 @@ test "whatever is undone, the other entries keep the meaning that they had" (ste
     diary = journal.replay()
     for id in eggs { expect stage_shown(diary, id) == stage_meant(standing, id) }
   }
+}
+
+test "a species that was saved with a no-break space in its name keeps its birds" {
+  saved = json.encode(journal_with_two_eggs()).replace("shama", "murai\u{a0}batu")
+  diary = json.decode_saved<Journal>(saved).replay()
+  expect diary.species.keys() == [species_name("murai-batu")]
+  expect diary.family.bird(band("M")).species == species_name("murai-batu")
 }

@@ -35,11 +35,10 @@ pub SpeciesName is FromText {
   }
 }
 
-const separators = ascii_set(" -")
-
 // Returns none if the name is blank or can't be printed safely.
 fn hyphenate(name: Str) -> Text? {
-  words = name.split_in(separators).filter(word => not word.is_empty())
+  parts = unicode.split_where(name, char => char == '-' or char.is_space())
+  words = parts.filter(word => not word.is_empty())
   if words.is_empty() or name.char_list().any(char => char.is_unsafe_to_print()) { return none }
   words.join("-")
 }
