@@ -6,11 +6,15 @@ import server/scenarios {
 
 const add_species = "species shama --incubation 11-15 --band 5-7 --rest 30 --adult 300"
 
-// It's dawn on 2027-01-20 in Java, and still the 19th in UTC.
+// At dawn in Java, it's still the day before in UTC.
+fn move_to_dawn(date: Str) {
+  dawn = time.parse("{date}T05:30:00+07:00") else panic("that's a time")
+  scenarios.move_clock(dawn - Clock.now())
+}
+
 fn with_empty_folder(scene: fn()) {
   scenarios.run(main, autostart: false, settings: ["TZ=WIB-7"], () => {
-    dawn = time.parse("2027-01-20T05:30:00+07:00") else panic("that's a time")
-    scenarios.move_clock(dawn - Clock.now())
+    move_to_dawn("2027-01-20")
     scene()
   })
 }
@@ -154,6 +158,17 @@ test "a found chick's age is bounded by the records, and never guessed" with sce
     expect run_command("hatch 1 1 --found --on 2027-01-15..2027-01-16").exit_code == 2
     expect output_of("hatch 1 1 --found")
       .contains("hatched 2027-01-13..2027-01-20, band may fit 2027-01-18..2027-01-27")
+  })
+}
+
+test "forgetting --found doesn't cost a band" with scenarios {
+  with_pair(() => {
+    move_to_dawn("2027-01-08")
+    enter(["nest M F --on 2026-12-20", "egg 1 --on 2026-12-22", "sitting 1 --on 2026-12-22"])
+    enter(["unhatched 1 --on 2027-01-04", "hatch 1 1"])
+    move_to_dawn("2027-01-11")
+    expect output_of("today")
+      .contains("chick 1: BAND NOW, tomorrow may be too late; band may fit 2027-01-09..2027-01-15")
   })
 }
 
