@@ -8,7 +8,7 @@ import ./days { Day, Span }
 import ./diary { Diary }
 import ./entries { EggId, Entry }
 import ./nests { Loss, Pair, next_number }
-import ./options { Command, Options, PairsOptions }
+import ./options { Command, HatchOptions, Options, PairsOptions }
 import ./store
 import ./views/check_report
 import ./views/family_report
@@ -39,12 +39,8 @@ fn Session.run(self, command: Command) -> Text {
     })
     :sitting(nest, given) => @record(_ => :sitting(nest, given.on else @today))
     :unhatched(nest, given) => @record(_ => :unhatched(nest, given.on else @today))
-    :hatch(nest, egg, given) => @record(diary => {
-      id = EggId { nest, egg }
-      days = given.on else Span.only(@today)
-      if not given.found { return :hatch(id, days) }
-      :found(id, windows.days_until_found(diary, id, days.last))
-    })
+    :hatch(nest, egg, given) =>
+      @record(diary => hatching(diary, EggId { nest, egg }, given, @today))
     :loss(nest, egg, given) =>
       @record(_ => :loss(EggId { nest, egg }, Loss { day: given.on else @today, why: given.why }))
     :band(nest, egg, band, given) =>
@@ -64,6 +60,23 @@ fn Session.run(self, command: Command) -> Text {
       "Undid entry {number}: {log.describe(change.entry)}\n"
     }
   }
+}
+
+fn hatching(diary: Diary, id: EggId, given: HatchOptions, today: Day) -> Entry {
+  // The chick counts as found, unless the keeper gave the days of its hatching himself.
+  claim if succeeds {
+    match result {
+      :hatch(named, saved) => named == id and given.on == saved and not given.found
+      :found(named, saved) => named == id
+        and (given.found or given.on is none)
+        and saved.last == (given.on?.last else today)
+      else => false
+    }
+  }
+
+  days = given.on else Span.only(today)
+  if not given.found { return :hatch(id, days) }
+  :found(id, windows.days_until_found(diary, id, days.last))
 }
 
 fn Session.diary(self) -> Diary { store.load(@path).replay() }

@@ -161,14 +161,57 @@ test "a found chick's age is bounded by the records, and never guessed" with sce
   })
 }
 
+fn leave_egg_for_four_days() {
+  enter(["nest M F --on 2026-12-20", "egg 1 --on 2026-12-22", "sitting 1 --on 2026-12-22"])
+  enter(["unhatched 1 --on 2027-01-04"])
+  move_to_dawn("2027-01-08")
+}
+
+test "a hatching has the day that the keeper gives it" with scenarios {
+  with_pair(() => {
+    leave_egg_for_four_days()
+    expect output_of("hatch 1 1 --on 2027-01-06") == """
+      Entry 8: nest 1: egg 1 hatched on 2027-01-06
+      Nest 1: shama M x F, sitting since 2026-12-22
+        1 laid: 0 incubating, 0 failed, 1 hatched
+        egg 1: laid 2026-12-22, hatched 2027-01-06, band fits 2027-01-11..2027-01-13
+
+      """
+  })
+}
+
 test "forgetting --found doesn't cost a band" with scenarios {
   with_pair(() => {
-    move_to_dawn("2027-01-08")
-    enter(["nest M F --on 2026-12-20", "egg 1 --on 2026-12-22", "sitting 1 --on 2026-12-22"])
-    enter(["unhatched 1 --on 2027-01-04", "hatch 1 1"])
+    leave_egg_for_four_days()
+    enter(["hatch 1 1"])
     move_to_dawn("2027-01-11")
     expect output_of("today")
       .contains("chick 1: BAND NOW, tomorrow may be too late; band may fit 2027-01-09..2027-01-15")
+  })
+}
+
+test "a plain hatch has the same entry, output and refusals as --found" with scenarios {
+  // These are due, not due yet, lost, never laid and in no nest.
+  egg = each("1 1", "1 3", "1 2", "1 4", "2 1")
+  with_pair(() => {
+    lay_three_eggs()
+    move_to_dawn("2027-01-14")
+    enter(["loss 1 2"])
+    before = read_file("songbird-diary.json") else panic("there's a diary")
+    as_found = (run_command("hatch {egg} --found"), read_file("songbird-diary.json"))
+    expect as_found.0.exit_code == if egg == "1 1" { 0 } else { 1 }
+
+    write_file("songbird-diary.json", before)
+    expect (run_command("hatch {egg}"), read_file("songbird-diary.json")) == as_found
+  })
+}
+
+test "--on alone says that the chick hatched then, even if that's today" with scenarios {
+  with_pair(() => {
+    lay_three_eggs()
+    receipt = output_of("hatch 1 1 --on 2027-01-20")
+    expect receipt.starts_with("Entry 9: nest 1: egg 1 hatched on 2027-01-20\n")
+    expect receipt.contains("hatched 2027-01-20, band fits 2027-01-25..2027-01-27\n")
   })
 }
 
@@ -300,11 +343,12 @@ type Visit =
   | away
   | finds              // new chicks with --found, and then that the other eggs are whole
   | finds_chicks_only  // he doesn't note the eggs
+  | omits_options      // new chicks with neither --found nor --on
   | gives_days         // new chicks as hatched since his last visit
   | slips              // he enters every egg as whole, then the chicks, and undoes the mistake
 
 fn season_day(number: Int) -> Day {
-  (Day.read("2026-12-20") else panic("that's a date")).plus(number)
+  (Day.read("2027-01-10") else panic("that's a date")).plus(number)
 }
 
 fn season_days(first: Int, last: Int) -> Span {
@@ -347,10 +391,11 @@ fn Keeper.enter_visit(edit self, visit: Visit, today: Int) {
 }
 
 fn Keeper.enter_chick(self, egg: Int, visit: Visit, today: Int) {
-  (options, first) = if visit is :gives_days {
-    ("--on {season_days(@last_visit, today)}", max(@last_visit, @laid_from(egg)))
-  } else {
-    ("--found --on {season_day(today)}", max(@last_noted_whole, @laid_from(egg) + 11))
+  first_if_found = max(@last_noted_whole, @laid_from(egg) + 11)
+  (options, first): (Text, Int) = match visit {
+    :gives_days => ("--on {season_days(@last_visit, today)}", max(@last_visit, @laid_from(egg)))
+    :omits_options => ("", first_if_found)
+    else => ("--found --on {season_day(today)}", first_if_found)
   }
 
   allowed = season_days(if visit is :slips { today } else { first }, today)
@@ -384,6 +429,7 @@ fn follow_season(lives: [Life; 3], visits: [Visit; 16]) {
 
   for at, visit in visits {
     today = 11 + at
+    move_to_dawn("{season_day(today)}")
     if visit is not :away { keeper.enter_visit(visit, today) }
 
     checks = output_of("today --on {season_day(today)}")
