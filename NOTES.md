@@ -2,7 +2,6 @@
 
 ## Open questions
 - **May a found chick have hatched sooner than its species can?** `--found` assumes not, unless one of its pair's eggs surely has. If it did, its checks start late, which breaks rule 1, and nothing warns of it: a chick that's found on its egg's first due day is shown as hatched on just that day. Without that assumption, a chick whose egg wasn't seen since its laying would be due for a band on the day that it's found. The keeper can give the days himself, or shorten the species' incubation.
-- **Should a plain `hatch` mean that the chick hatched today?** It does, so a keeper who forgets `--found` gets band days that may be too late. The other way is to make `--found` the default, and ask for `--on` when he knows the day.
 - **May a pair with unknown parents be recommended?** Two bought birds could be brother and sister. So such pairs are ranked in a list of their own, marked unknown, and aren't called recommended. A recommendation needs all four parents on record.
 - **What is the relatedness limit?** The spec gives no number. It starts at 12.5% (first cousins), and the keeper can change it. A pair exactly at the limit is allowed.
 - **When does a rest start?** Parents go on feeding long after banding, so it starts on the day that the keeper closes the nest.
@@ -16,6 +15,7 @@
 5. A bird that's still nesting or resting is never recommended.
 6. Unknown ancestry is always shown as unknown, and never as unrelated.
 7. Nothing that I've recorded is lost, even if the power fails or two commands run at once.
+8. Unless I give a hatching's days myself, the diary treats the chick as found.
 
 ## Other rules
 - Bands ignore case, and a space is the same as a hyphen. They're ASCII, unique across species, and never reused. Species' names are compared in the same way.
@@ -24,9 +24,9 @@
 - A pair's own timing replaces its species' as the likely window once three of its eggs have incubations known to within a day, as they are if the sitting is recorded and `unhatched` is entered the day before a find. After one egg hatches, its nestmates are expected to take as long, give or take a day. If it kept to its species' timing, they're held to that too, or to the pair's if it kept to both.
 - In learning a timing, a find isn't taken to be quicker than both its species and the quickest that any of its pair's eggs has surely been.
 - Learning never delays a check: eggs are watched from the earliest day that the species or the pair allows. For that, a hatching whose day isn't known counts as on its latest.
-- `--found` dates a hatching from the later of the egg's earliest possible day and when it was last seen whole. If the egg wasn't due yet, the keeper has to give the days. The days widen if that sighting is undone, the species' incubation is shortened, or any of the pair's eggs turns out to have hatched early, even this one.
+- A find dates a hatching from the later of the egg's earliest possible day and when it was last seen whole. If the egg wasn't due yet, the keeper has to give the days. The days widen if that sighting is undone, the species' incubation is shortened, or any of the pair's eggs turns out to have hatched early, even this one.
 - A bird in the family tree keeps the hatch days that it had when it was banded, unless `update` changes them.
-- A `--found` that the log shows as "hatched on" was saved by an earlier version, and its days don't widen.
+- A hatching that the log shows as "hatched on" keeps those days, even if an earlier version saved it for a plain `hatch` or a `--found`.
 - A chick hatches at age 0. One that dies still counts as a hatched egg.
 - A hatching, or an egg's loss, can't be undone ahead of a later `unhatched` in its nest, which would then count for that egg too. Nor can a hatching ahead of its chick's loss.
 - A chick that missed its band stays in the checks until its nest is closed, and can still be banded afterward.

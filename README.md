@@ -27,7 +27,18 @@ That prints:
       nest 1 (JV-1 x JV-2), chick 1: BAND today; band fits 2027-01-06..2027-01-07 (may fit 2027-01-05..2027-01-08)
       nest 1 (JV-1 x JV-2), egg 2: overdue: candle it, or record its hatching or loss; due 2026-12-31..2027-01-02 (possible 2026-12-31..2027-01-03)
 
-**Use `--found` unless you know that the chick hatched that day,** or it may be older than the diary thinks. If you can't tell which egg hatched, name the oldest. To teach the diary a pair's timing, record the sitting, and enter `unhatched` each day that eggs are due.
+Enter a hatching by what you know of it:
+
+| What you know | What to type |
+|-|-|
+| You found the chick today | `hatch 1 1`, which is the same as `hatch 1 1 --found` |
+| You found it on an earlier day | `hatch 1 1 --found --on DATE` |
+| The day that it hatched, even if that's today | `hatch 1 1 --on DATE` |
+| That it hatched on one of a few days | `hatch 1 1 --on FIRST..LAST` |
+
+A chick that you found may have hatched on any day since its egg was last seen whole. But the diary assumes that it was no quicker than its species or its pair has shown, and refuses a find if the egg wasn't due yet. **If the chick looks older than the diary says, enter its days by hand:** undo the find, and use `--on FIRST..LAST`.
+
+If you can't tell which egg hatched, name the oldest. To teach the diary a pair's timing, record the sitting, and enter `unhatched` each day that eggs are due.
 
     songbird band 1 1 JV-3 --on 2027-01-06        # the chick joins the family tree
     songbird loss 1 2 --why infertile --on 2027-01-06
@@ -56,7 +67,8 @@ An entry can be undone unless a later one depends on it. So to correct a hatchin
 The numbers are those of the rules in NOTES.md. No proof says that a command can't crash.
 
 **Banding (1)**
-- Proved: if what you enter is true, no entry rules out the day that a chick really hatched. For `--found`, that takes for granted that the egg didn't hatch sooner than its species can, or than one of its pair's eggs surely has.
+- Proved: if what you enter is true, no entry rules out the day that a chick really hatched. For a find, that takes for granted that the egg didn't hatch sooner than its species can, or than one of its pair's eggs surely has.
+- Proved: `hatch` enters the chick as found, unless you give its days by `--on` without `--found`.
 - Proved: the day's checks ask for a band on every day that a living, unbanded chick could be the right age, and warn you on any day that could be its last. They include each incubating egg from the first day that its species could hatch, or sooner if one of its pair's eggs surely has.
 - Proved: the report has a line for each check that's due, ahead of "Coming up".
 - Only tested: that an undo leaves the other entries meaning what they did, that the order in which you enter hatchings makes no difference, that the recorded days are no wider than they need be, how the likely days narrow, and the dates printed beside a check. One test follows chicks with known hatch days through random visits to their bands.

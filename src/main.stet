@@ -74,9 +74,8 @@ fn hatching(diary: Diary, id: EggId, given: HatchOptions, today: Day) -> Entry {
     }
   }
 
-  days = given.on else Span.only(today)
-  if not given.found { return :hatch(id, days) }
-  :found(id, windows.days_until_found(diary, id, days.last))
+  if given.on is some(days) and not given.found { return :hatch(id, days) }
+  :found(id, windows.days_until_found(diary, id, given.on?.last else today))
 }
 
 fn Session.diary(self) -> Diary { store.load(@path).replay() }

@@ -301,8 +301,10 @@ test "undoing a hatching can't turn a lost chick into a failed egg" with scenari
 
 test "a nest's records are of today unless they say otherwise" with scenarios {
   with_pair(() => {
-    enter(["nest M F", "egg 1", "sitting 1", "unhatched 1", "hatch 1 1"])
-    expect output_of("log").lines()[3..].map(line => line.ends_with(" on 2027-01-20")) == [true; 5]
+    enter(["nest M F", "egg 1", "sitting 1", "unhatched 1"])
+    expect output_of("log").lines()[3..].map(line => line.ends_with(" on 2027-01-20")) == [true; 4]
+    move_to_dawn("2027-02-01")
+    expect output_of("hatch 1 1").starts_with("Entry 8: nest 1: egg 1 found hatched on 2027-02-01")
   })
 }
 

@@ -24,7 +24,7 @@ pub type Command =
   | egg(nest: Number, OnDays)  // an egg was laid
   | sitting(nest: Number, OnDay)  // the hen started to incubate
   | unhatched(nest: Number, OnDay)  // the nest's remaining eggs hadn't hatched yet
-  | hatch(nest: Number, egg: Number, HatchOptions)  // an egg hatched
+  | hatch(nest: Number, egg: Number, HatchOptions)  // you found a chick, or know when it hatched
   | loss(nest: Number, egg: Number, LossOptions)  // an egg failed, or its unbanded chick died
   | band(nest: Number, egg: Number, band: Band, OnDay)  // band a chick, and add it to the tree
   | close(nest: Number, OnDay)  // the nest is over, and its parents start to rest
@@ -83,8 +83,8 @@ pub data OnDays {
 OnDays is cli.Cli { on as "--on DATE" }
 
 pub data HatchOptions {
-  on: Span?,    // the date, if it isn't today, or FIRST..LAST if you aren't sure
-  found: Bool,  // you found the chick on that date, and it may have hatched earlier
+  on: Span?,    // the day that you know it hatched, or FIRST..LAST; omit it if you found it today
+  found: Bool,  // --on is only the day that you found the chick, which may have hatched earlier
 } where not (found and on is some(days) and days.first != days.last), "--found takes a single date"
 
 HatchOptions is cli.Cli { on as "--on DATE" }
