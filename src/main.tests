@@ -111,6 +111,116 @@ test "the keeper can choose the diary's file" with scenarios {
   })
 }
 
+// Starts with three entries: a species, the male JV-1, and the female JV-2, whose age is unknown.
+fn with_dated_male(scene: fn()) {
+  with_empty_folder(() => {
+    enter([add_species, "bird JV-1 shama --sex male --hatched 2025-03-01"])
+    enter(["bird JV-2 shama --sex female"])
+    scene()
+  })
+}
+
+fn expect_refused(command: Str, message: Str) {
+  before = read_file("songbird-diary.json")
+  expect run_command(command) == refusal(message)
+  expect read_file("songbird-diary.json") == before
+}
+
+test "a bird has no offspring, nest or going from before it hatched" with scenarios {
+  with_dated_male(() => {
+    expect_refused(
+      "bird JV-3 shama --sex female --hatched 2024-06-01 --father JV-1",
+      "JV-3 (hatched 2024-06-01) must be younger than its parent JV-1 (hatched 2025-03-01)",
+    )
+    expect_refused(
+      "nest JV-1 JV-2 --on 2024-01-01",
+      "nest 1 can't be opened (2024-01-01) before JV-1 hatched (2025-03-01)",
+    )
+    expect_refused(
+      "nest JV-1 JV-2 --on 2025-02-28",
+      "nest 1 can't be opened (2025-02-28) before JV-1 hatched (2025-03-01)",
+    )
+    expect_refused(
+      "gone JV-1 --on 2023-01-01",
+      "JV-1 can't be gone (2023-01-01) before it hatched (2025-03-01)",
+    )
+
+    expect output_of("bird JV-3 shama --hatched 2025-01-01..2025-03-02 --father JV-1")
+      == "Entry 4: shama JV-3 added, hatched on 2025-01-01..2025-03-02, father JV-1\n"
+    enter(["nest JV-1 JV-2 --on 2025-03-01", "gone JV-1 --on 2025-03-01"])
+  })
+}
+
+test "a clash is refused when its earlier event is entered second" with scenarios {
+  with_dated_male(() => {
+    enter(["nest JV-1 JV-2 --on 2026-12-20"])
+    expect_refused(
+      "gone JV-2 --on 2026-01-05",
+      "JV-2 can't be gone (2026-01-05) before its nest 1 was opened (2026-12-20)",
+    )
+    expect_refused(
+      "update JV-1 --hatched 2026-12-21",
+      "nest 1 can't be opened (2026-12-20) before JV-1 hatched (2026-12-21)",
+    )
+
+    enter(["bird JV-3 shama --hatched 2026-06-01 --mother JV-2", "gone JV-3 --on 2026-08-01"])
+    expect_refused(
+      "update JV-2 --hatched 2026-06-01..2026-06-30",
+      "JV-3 (hatched 2026-06-01) must be younger than its parent "
+        + "JV-2 (hatched 2026-06-01..2026-06-30)",
+    )
+    expect_refused(
+      "update JV-3 --hatched 2026-08-02",
+      "JV-3 can't be gone (2026-08-01) before it hatched (2026-08-02)",
+    )
+  })
+}
+
+test "the facts in one update are judged together" with scenarios {
+  with_dated_male(() => {
+    enter(["bird OLD shama --sex male --hatched 2020-01-01"])
+    enter(["bird JV-3 shama --hatched 2026-06-01 --father JV-1"])
+    expect_refused(
+      "update JV-3 --hatched 2024-06-01",
+      "JV-3 (hatched 2024-06-01) must be younger than its parent JV-1 (hatched 2025-03-01)",
+    )
+    expect_refused(
+      "update JV-3 --hatched 2020-01-01 --father OLD",
+      "JV-3 (hatched 2020-01-01) must be younger than its parent OLD (hatched 2020-01-01)",
+    )
+
+    enter(["update JV-3 --hatched 2024-06-01 --father OLD"])
+    expect_refused(
+      "update JV-3 --father JV-1",
+      "JV-3 (hatched 2024-06-01) must be younger than its parent JV-1 (hatched 2025-03-01)",
+    )
+    enter(["update JV-3 --hatched 2026-06-01 --father JV-1"])
+  })
+}
+
+test "a saved diary with a clash opens, and takes other entries and a correction" with scenarios {
+  with_dated_male(() => {
+    enter(["bird JV-3 shama --hatched 2026-06-01 --father JV-1"])
+    saved = read_file("songbird-diary.json") else panic("there's a diary")
+    write_file("songbird-diary.json", saved.replace("2026-06-01", "2024-06-01"))
+
+    expect output_of("birds").contains("JV-3  shama    unknown  2024-06-01  JV-1 ")
+    expect output_of("update JV-3 --sex female") == "Entry 5: JV-3 updated, female\n"
+    expect output_of("update JV-3 --hatched 2026-06-01")
+      == "Entry 6: JV-3 updated, hatched on 2026-06-01\n"
+
+    // An undo may bring the clash back.
+    enter(["undo 6", "update JV-3 --mother JV-2", "nest JV-1 JV-3", "gone JV-3"])
+  })
+}
+
+test "a chick is banded even if its days clash with its parent's" with scenarios {
+  with_dated_male(() => {
+    for command in ["nest JV-1 JV-2", "egg 1", "hatch 1 1"] { enter(["{command} --on 2025-03-01"]) }
+    enter(["band 1 1 JV-3"])
+  })
+}
+
 fn lay_three_eggs() {
   enter(["nest M F --on 2027-01-01", "egg 1 --on 2027-01-02", "egg 1 --on 2027-01-03"])
   enter(["egg 1 --on 2027-01-04", "sitting 1 --on 2027-01-04"])
