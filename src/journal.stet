@@ -2,6 +2,7 @@
 // replaying them, so a file that was edited by hand has to keep the same rules as the commands.
 // That also means that making a rule in Diary.apply stricter can make old files unreadable.
 import json { Json }
+import ./clashes { Clash }
 import ./days { Day }
 import ./diary { Diary }
 import ./entries { EggId, Entry }
@@ -75,6 +76,13 @@ pub fn Journal.add<E>(edit self, today: Day, write: pure fn(Diary) -> Entry fail
   claim if succeeds {
     @lines == old @lines + [Line { entry: result.entry, is_undone: false }]
       and result.number == @lines.size
+  }
+
+  // Only a banding can add a clash of dates, and no entry repeats one that's there already.
+  claim every clash: Clash {
+    if succeeds and result.entry is not :band(_, _, _) and clash.is_in(result.diary) {
+      clash.is_in((old self).replay()) and not clash.is_from(result.entry)
+    }
   }
 
   var diary = @replay()
