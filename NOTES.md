@@ -16,6 +16,8 @@
 6. Unknown ancestry is always shown as unknown, and never as unrelated.
 7. Nothing that I've recorded is lost, even if the power fails or two commands run at once.
 8. Unless I give a hatching's days myself, the diary treats the chick as found.
+9. No bird, update, nest or `gone` that I enter adds a clash of dates, in whatever order I enter them.
+10. Every diary that opened before still opens, with all of its records.
 
 ## Other rules
 - Bands ignore case, and a space is the same as a hyphen. They're ASCII, unique across species, and never reused. Species' names are compared in the same way.
@@ -34,6 +36,8 @@
 - Any male and female of one species can be given a nest, even if they're related, resting or in another nest. Opening it prints their relatedness.
 - Pairs rank by known relatedness, then by the rest of the less rested bird, then by how complete their trees are. A bird with no nest on record counts as the most rested.
 - Birds that are unsexed or under their species' adult age aren't paired. One with no hatch date counts as adult.
+- Dates are compared two at a time for a clash, and a refusal names only one. A parent may be under adult age, and may be gone before its chicks hatch. A bird's nests are those in which it's one of the pair.
+- An `update` that repeats a clashing date or parent is refused, even though that clash is saved already. So is a `--hatched` that mends one clash but leaves another.
 - A bird's sex can be corrected until it has a nest or a chick.
 - New timings for a species apply to its existing nests and birds too.
 - `today --on` and `pairs --on` use every record, even for a date in the past.

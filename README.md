@@ -63,10 +63,17 @@ Use `gone` for a banded bird that dies or is sold. To enter a bought bird's ance
 
 An entry can be undone unless a later one depends on it. So to correct a hatching, first undo that nest's later `unhatched` entries, and enter them again afterward. The exit code is 1 if a command is refused or the diary can't be read or saved, 2 for a wrong command line, and 3 if only the output was lost.
 
+To catch a mistyped year, `bird`, `update`, `nest` and `gone` refuse a date or a parent that makes one of these clashes, and name both records:
+- a bird hatched before its father or mother did, or on the same day
+- a nest opened before either of its pair hatched
+- a bird gone before it hatched, or before one of its nests was opened
+
+Ranges clash only if no days in them would do, and an unknown hatch date clashes with nothing. If it's the earlier record that's wrong, correct it first, by `update` or `undo`. `band` and `undo` never refuse a clash, and a diary that has one still opens.
+
 ## What's proved, and what's tested
 The numbers are those of the rules in NOTES.md. No proof says that a command can't crash.
 
-**Banding (1)**
+**Banding (1, 8)**
 - Proved: if what you enter is true, no entry rules out the day that a chick really hatched. For a find, that takes for granted that the egg didn't hatch sooner than its species can, or than one of its pair's eggs surely has.
 - Proved: `hatch` enters the chick as found, unless you give its days by `--on` without `--found`.
 - Proved: the day's checks ask for a band on every day that a living, unbanded chick could be the right age, and warn you on any day that could be its last. They include each incubating egg from the first day that its species could hatch, or sooner if one of its pair's eggs surely has.
@@ -89,10 +96,14 @@ The numbers are those of the rules in NOTES.md. No proof says that a command can
 - Proved: the count of generations up to a pair's first unknown ancestor.
 - Only tested: the words for that count, writing out a percentage, and `tree`.
 
-**Your records (7)**
+**Birds' dates (9)**
+- Proved: no entry but a banding adds a clash, and no `bird`, `update`, `nest` or `gone` is accepted whose own dates or parents are part of one. When the check for clashes refuses an entry, the two records that it names really clash, and that entry gave one of the dates or the parent.
+- Only tested: the words of a refusal, and that `undo` doesn't refuse a clash. What's accepted and refused is also compared with a plain model, on random entries.
+
+**Your records (7, 10)**
 - Proved: an accepted entry is added at the end of the log, and a refused one changes nothing. Only `undo` strikes one out, and only the one that you named. No entry is erased or rewritten, and no undo leaves entries that contradict each other.
 - Proved: the diary that the reports read has every bird, nest, egg, hatching, loss, band and closing that you haven't undone. The compiler checks that only one function writes files.
-- Only tested: that entries take effect in order and undone ones have none, and saving and loading, with power cuts and two commands at once.
+- Only tested: that entries take effect in order and undone ones have none, that older diaries still open, even with clashes, and saving and loading, with power cuts and two commands at once.
 
 Reading the command line, passing it to the right entry or report, and printing the result are only tested. That no bird is its own ancestor is checked as the program runs.
 

@@ -2,6 +2,7 @@
 import ./days { Day, Span }
 import ./diary { Diary }
 import ./entries { Entry }
+import ./family { Facts }
 import ./names { Band }
 import ./nests { Number }
 
@@ -14,6 +15,21 @@ pub type Clash =
   | nest_before_hatching(Opened, Hatched)
   | gone_before_hatching(Gone, Hatched)
   | gone_before_nest(Gone, Opened)
+
+pub Clash is Shown {
+  fn text(self) -> Text {
+    match self {
+      :as_old_as_parent(child, parent) => "{child.bird} (hatched {child.days}) must be younger "
+        + "than its parent {parent.bird} (hatched {parent.days})"
+      :nest_before_hatching(opened, hatched) => "nest {opened.nest} can't be opened ({opened.day}) "
+        + "before {hatched.bird} hatched ({hatched.days})"
+      :gone_before_hatching(gone, hatched) =>
+        "{gone.bird} can't be gone ({gone.day}) before it hatched ({hatched.days})"
+      :gone_before_nest(gone, opened) => "{gone.bird} can't be gone ({gone.day}) "
+        + "before its nest {opened.nest} was opened ({opened.day})"
+    }
+  }
+}
 
 // Whether the diary has both records, and no days in them would do.
 pub spec fn Clash.is_in(self, diary: Diary) -> Bool {
@@ -71,4 +87,92 @@ spec fn Gone.is_from(self, entry: Entry) -> Bool { entry == :gone(@bird, @day) }
 
 spec fn Opened.is_from(self, entry: Entry) -> Bool {
   entry is :nest(number, _, day) and number == @nest and day == @day
+}
+
+// Fails if the entry's own dates or parents clash, in a diary that it has just been applied to.
+pub fn check(diary: Diary, entry: Entry) {
+  proved require diary.shows(entry)
+  proved require if entry is :bird(named, _, facts) | :update(named, facts) {
+    diary.family.birds.get(named) is some(bird)
+      and (facts.hatched is none or facts.hatched == bird.facts.hatched)
+      and (facts.father is none or facts.father == bird.facts.father)
+      and (facts.mother is none or facts.mother == bird.facts.mother)
+  }
+
+  // A refusal names two records that really clash, and this entry is part of that clash.
+  claim if fails Clash(named) { named.is_in(diary) and named.is_from(entry) }
+
+  // It misses none, but for a nest of a bird that has gone, which Diary.apply refuses.
+  claim every clash: Clash {
+    if succeeds and clash.is_in(diary) and clash.is_from(entry) {
+      entry is :nest(_, _, _) and clash is :gone_before_nest(_, _)
+    }
+  }
+
+  match entry {
+    :bird(band, _, given) | :update(band, given) => check_facts(diary, band, given)
+    :gone(band, day) => {
+      gone = Gone { bird: band, day }
+      check_going(diary, gone)
+      for opened in nests_of(diary, band) {
+        if day < opened.day { fail Clash.gone_before_nest(gone, opened) }
+      }
+    }
+    :nest(nest, pair, day) => for band in [pair.father, pair.mother] {
+      check_nesting(diary, band, Opened { nest, day })
+    }
+    // The chick is wearing its band, whatever is on record of its parents.
+    :band(_, _, _) => {}
+    :species(_, _) | :limit(_) | :egg(_, _) | :sitting(_, _) | :unhatched(_, _) => {}
+    :hatch(_, _) | :found(_, _) | :loss(_, _) | :close(_, _) => {}
+  }
+}
+
+fn check_facts(diary: Diary, band: Band, given: Facts) {
+  claim every clash: Clash {
+    if succeeds and clash.is_in(diary) { not clash.is_from(:update(band, given)) }
+  }
+
+  if given.hatched is none {
+    for parent in given.parents() { check_younger(diary, band, parent) }
+    return
+  }
+
+  bird = diary.family.member(band)
+  for parent in bird.facts.parents() { check_younger(diary, band, parent) }
+  for child, other in diary.family.birds {
+    if other.facts.father == band or other.facts.mother == band {
+      check_younger(diary, child, band)
+    }
+  }
+
+  for opened in nests_of(diary, band) { check_nesting(diary, band, opened) }
+  if bird.gone is some(day) { check_going(diary, Gone { bird: band, day }) }
+}
+
+fn check_younger(diary: Diary, child: Band, parent: Band) {
+  (some(younger), some(older)) = (hatching_of(diary, child), hatching_of(diary, parent)) else return
+  if younger.days.last <= older.days.first { fail Clash.as_old_as_parent(younger, older) }
+}
+
+fn check_nesting(diary: Diary, band: Band, opened: Opened) {
+  hatched = hatching_of(diary, band) else return
+  if opened.day < hatched.days.first { fail Clash.nest_before_hatching(opened, hatched) }
+}
+
+fn check_going(diary: Diary, gone: Gone) {
+  hatched = hatching_of(diary, gone.bird) else return
+  if gone.day < hatched.days.first { fail Clash.gone_before_hatching(gone, hatched) }
+}
+
+fn hatching_of(diary: Diary, bird: Band) -> Hatched? {
+  Hatched { bird, days: try diary.family.member(bird).facts.hatched }
+}
+
+fn nests_of(diary: Diary, band: Band) -> List<Opened> {
+  claim every opened: Opened { result.has(opened) == opened.is_for(band, diary) }
+
+  diary.nests.filter_map((number, nest) => {
+    if nest.pair.has(band) { some(Opened { nest: number, day: nest.opened }) } else { none }
+  })
 }

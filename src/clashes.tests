@@ -110,7 +110,7 @@ test "an entry is refused just if its own dates or parents clash, and a saved cl
 
     clashing = clashing_facts(diary)
     if own_facts(entry).any(fact => clashing.has(fact)) {
-      expect journal.add(day(9), _ => entry) fails
+      expect journal.add(day(9), _ => entry) fails Clash(_)
       expect journal.lines == lines
       if not step.is_saved_anyway { continue }
     } else {

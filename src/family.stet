@@ -43,7 +43,11 @@ pub FamilyError is Shown {
   }
 }
 
-pub fn Facts.parents(self) -> List<Band> { [@father, @mother].filter_map(parent => parent) }
+pub fn Facts.parents(self) -> List<Band> {
+  claim every band: Band { result.has(band) == (@father == band or @mother == band) }
+
+  [@father, @mother].filter_map(parent => parent)
+}
 
 pub fn Bird.is_resexed_by(self, news: Facts) -> Bool {
   @facts.sex is some(was) and news.sex is some(now) and was != now

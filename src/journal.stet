@@ -1,6 +1,6 @@
 // The diary as it's saved: every entry, in the order that it was made. A Diary only ever comes from
-// replaying them, so a file that was edited by hand has to keep the same rules as the commands.
-// That also means that making a rule in Diary.apply stricter can make old files unreadable.
+// replaying them, so a file that was edited by hand has to keep the rules of Diary.apply.
+// That also means that making one of those stricter can make old files unreadable.
 import json { Json }
 import ./clashes { Clash }
 import ./days { Day }
@@ -89,6 +89,9 @@ pub fn Journal.add<E>(edit self, today: Day, write: pure fn(Diary) -> Entry fail
   entry = write(diary)
   if entry.last_day() is some(day) and day > today { fail JournalError.in_future(day) }
   diary.apply(entry)
+
+  // This isn't a rule of Diary.apply, since a saved diary with a clash still has to open.
+  clashes.check(diary, entry)
   @lines.push(Line { entry })
   Change { number: @lines.size, entry, diary }
 }

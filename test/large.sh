@@ -53,3 +53,6 @@ expect_text 'nest 3001 opened' nest 2020-0 2020-5
 expect_text 'look for a new egg' today
 expect_text 'Undid entry 66403' undo 66403
 expect_text '66403. (undone)' log
+expect_text 'NEW added' bird NEW shama --hatched 2021-03-16 --father 2020-0 --mother 2020-5
+expect_text '2005-0 updated' update 2005-0 --hatched 2005-03-15
+expect_text '2020-0 gone' gone 2020-0
