@@ -1,11 +1,7 @@
 # Notes
 
 ## Open questions
-- **May a found chick have hatched sooner than its species can?** `--found` assumes not, unless one of its pair's eggs surely has. If it did, its checks start late, which breaks rule 1, and nothing warns of it: a chick that's found on its egg's first due day is shown as hatched on just that day. Without that assumption, a chick whose egg wasn't seen since its laying would be due for a band on the day that it's found. The keeper can give the days himself, or shorten the species' incubation.
-- **May a pair with unknown parents be recommended?** Two bought birds could be brother and sister. So such pairs are ranked in a list of their own, marked unknown, and aren't called recommended. A recommendation needs all four parents on record.
-- **What is the relatedness limit?** The spec gives no number. It starts at 12.5% (first cousins), and the keeper can change it. A pair exactly at the limit is allowed.
-- **When does a rest start?** Parents go on feeding long after banding, so it starts on the day that the keeper closes the nest.
-- **Where do a species' timings come from?** The keeper enters them. None are built in, since a wrong guess could cost him a band.
+None.
 
 ## Rules that must always hold
 1. I'm told to band a living chick on every day that its band may fit.
@@ -26,6 +22,7 @@
 - A pair's own timing replaces its species' as the likely window once three of its eggs have incubations known to within a day, as they are if the sitting is recorded and `unhatched` is entered the day before a find. After one egg hatches, its nestmates are expected to take as long, give or take a day. If it kept to its species' timing, they're held to that too, or to the pair's if it kept to both.
 - In learning a timing, a find isn't taken to be quicker than both its species and the quickest that any of its pair's eggs has surely been.
 - Learning never delays a check: eggs are watched from the earliest day that the species or the pair allows. For that, a hatching whose day isn't known counts as on its latest.
+- A find assumes that the chick was no quicker than its species or pair has shown, and rule 1 goes by that. If it looks older, the keeper enters its days by hand.
 - A find dates a hatching from the later of the egg's earliest possible day and when it was last seen whole. If the egg wasn't due yet, the keeper has to give the days. The days widen if that sighting is undone, the species' incubation is shortened, or any of the pair's eggs turns out to have hatched early, even this one.
 - A bird in the family tree keeps the hatch days that it had when it was banded, unless `update` changes them.
 - A hatching that the log shows as "hatched on" keeps those days, even if an earlier version saved it for a plain `hatch` or a `--found`.
@@ -34,11 +31,14 @@
 - A chick that missed its band stays in the checks until its nest is closed, and can still be banded afterward.
 - The checks ask for a new egg while an open nest is empty, and for two days after each egg.
 - Any male and female of one species can be given a nest, even if they're related, resting or in another nest. Opening it prints their relatedness.
+- Pairs with an unknown parent have their own list, and aren't recommended.
+- The relatedness limit starts at 12.5%, and a pair exactly at it is allowed.
+- A rest starts on the day that the nest is closed.
 - Pairs rank by known relatedness, then by the rest of the less rested bird, then by how complete their trees are. A bird with no nest on record counts as the most rested.
 - Birds that are unsexed or under their species' adult age aren't paired. One with no hatch date counts as adult.
 - Dates are compared two at a time for a clash, and a refusal names only one. A parent may be under adult age, and may be gone before its chicks hatch. A bird's nests are those in which it's one of the pair.
 - An `update` that repeats a clashing date or parent is refused, even though that clash is saved already. So is a `--hatched` that mends one clash but leaves another.
 - A bird's sex can be corrected until it has a nest or a chick.
-- New timings for a species apply to its existing nests and birds too.
+- No species' timings are built in. New timings for a species apply to its existing nests and birds too.
 - `today --on` and `pairs --on` use every record, even for a date in the past.
 - Only `species` starts a diary, and it says so. Any other command fails without one, so that a run in the wrong folder can't say that there's nothing to check.
