@@ -14,6 +14,8 @@ None.
 8. Unless I give a hatching's days myself, the diary treats the chick as found.
 9. No bird, update, nest or `gone` that I enter adds a clash of dates, in whatever order I enter them.
 10. Every diary that opened before still opens, with all of its records.
+11. After a visit, the nest has just the eggs and chicks that I counted, and no egg fails unless I said so.
+12. If I visit when told, and eggs keep to their species' timing, each recorded egg's chick has a day when its band surely fits, unless bands fit at only one age.
 
 ## Other rules
 - Bands ignore case, and a space is the same as a hyphen. They're ASCII, unique across species, and never reused. Species' names are compared in the same way.
@@ -28,8 +30,15 @@ None.
 - A hatching that the log shows as "hatched on" keeps those days, even if an earlier version saved it for a plain `hatch` or a `--found`.
 - A chick hatches at age 0. One that dies still counts as a hatched egg.
 - A hatching, or an egg's loss, can't be undone ahead of a later `unhatched` in its nest, which would then count for that egg too. Nor can a hatching ahead of its chick's loss.
+- A visit's new eggs take the lowest free numbers. They were laid from the latest of the nest's opening, its previous visit and its newest egg's first laying day, even if that egg has hatched or failed.
+- A visit's extra chicks are found one at a time, from the oldest incubating egg, so an early one can make the next one due. Its lost eggs are the newest that are left. Age goes by first laying day, then by number.
+- A nest can be visited more than once in a day. Later entries of other kinds aren't checked against a visit's counts, but an egg that it saw whole can't have hatched or failed before it.
+- A visit saves only its date and counts, and its finds are dated by the entries that stand before it. So undoing an earlier `species`, `sitting` or early hatching dates them afresh, and is refused if one of them then wasn't due.
+- A visit can't be undone ahead of a later `egg`, `unhatched`, `hatch`, `loss` or `band` in its nest, nor if a later visit or `close` would be refused without it. An `egg`, `hatch`, `loss` or `band` can't be undone ahead of a later visit to its nest.
+- A nest's next visit is counted from the first day that one of its incubating eggs could hatch, which is never before that egg's last sighting, even if it's overdue. It's due after the band ages' spread, or the youngest band age if that's less, but at least a day.
+- VISIT lines directly follow those that say BAND, with VISIT NOW first. "visit by" lines come first under "Coming up". Each kind is in order of nest.
 - A chick that missed its band stays in the checks until its nest is closed, and can still be banded afterward.
-- The checks ask for a new egg while an open nest is empty, and for two days after each egg.
+- The checks ask for a new egg while an open nest is empty, and for two days after each egg, but not on a day that the nest was visited.
 - Any male and female of one species can be given a nest, even if they're related, resting or in another nest. Opening it prints their relatedness.
 - Pairs with an unknown parent have their own list, and aren't recommended.
 - The relatedness limit starts at 12.5%, and a pair exactly at it is allowed.
