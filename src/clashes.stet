@@ -124,7 +124,7 @@ pub fn check(diary: Diary, entry: Entry) {
     // The chick is wearing its band, whatever is on record of its parents.
     :band(_, _, _) => {}
     :species(_, _) | :limit(_) | :egg(_, _) | :sitting(_, _) | :unhatched(_, _) => {}
-    :hatch(_, _) | :found(_, _) | :loss(_, _) | :close(_, _) => {}
+    :hatch(_, _) | :found(_, _) | :loss(_, _) | :close(_, _) | :visit(_, _) => {}
   }
 }
 

@@ -3,8 +3,8 @@ import ./days { Day, Span, Wait }
 import ./entries { EggId, Entry, Limit, Timings }
 import ./family { Facts, Family, FamilyError }
 import ./names { Band, SpeciesName }
-import ./nests { Chick, Egg, Nest, Number, Pair, keeps_eggs }
-import ./windows
+import ./nests { Chick, Egg, Nest, NestError, Number, Pair, Visit, keeps_eggs }
+import ./windows { FoundEarly }
 
 const first_cousins: Limit = 12.5
 
@@ -70,6 +70,7 @@ pub spec fn Diary.shows(self, entry: Entry) -> Bool {
       and noted == loss
     :band(id, band, _) => band_on(@nests, id) == band
     :close(number, day) => @nests.get(number) is some(nest) and nest.closed == day
+    :visit(number, visit) => @nests.get(number) is some(nest) and nest.visited.has(visit.day)
     :limit(_) | :update(_, _) | :unhatched(_, _) => true
   }
 }
@@ -180,6 +181,7 @@ pub fn Diary.apply(edit self, entry: Entry) {
     :loss(id, loss) => @change_nest(id.nest, nest => nest.lose(id.egg, loss))
     :band(id, band, day) => @band_chick(id, band, day)
     :close(number, day) => @change_nest(number, nest => nest.close(day))
+    :visit(number, visit) => @visit_nest(number, visit)
   }
 }
 
@@ -206,6 +208,30 @@ fn Diary.open_nest(edit self, number: Number, pair: Pair, day: Day) {
   }
 
   @nests[number] = Nest.new(pair, species, day)
+}
+
+// Which eggs the counts stand for is worked out on each replay, so that a visit takes over the eggs
+// and chicks of an earlier one that's undone.
+fn Diary.visit_nest(edit self, number: Number, visit: Visit) {
+  @change_nest(number, nest => nest.begin_visit(visit))
+
+  // One find can show that the nest is early, and so make the next egg due.
+  for _ in @nest(number).unbanded_chicks()..visit.chicks { @find_chick(number, visit.day) }
+  @change_nest(number, nest => nest.end_visit(visit))
+}
+
+fn Diary.find_chick(edit self, number: Number, day: Day) {
+  oldest = @nest(number).incubating_by_age().first()
+    else panic("the visit began with an egg for each new chick")
+  days = windows.days_until_found(
+    self,
+    EggId { nest: number, egg: oldest },
+    day,
+  ) catch FoundEarly(_) {
+    fail NestError.chick_not_due
+  }
+
+  @change_nest(number, nest => nest.hatch(oldest, days, was_found: true))
 }
 
 fn Diary.band_chick(edit self, id: EggId, band: Band, day: Day) {

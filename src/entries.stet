@@ -2,7 +2,7 @@
 import ./days { Day, DayCount, Span, Wait }
 import ./family { Facts }
 import ./names { Band, SpeciesName }
-import ./nests { Loss, Number, Pair }
+import ./nests { Loss, Number, Pair, Visit }
 
 pub data Timings {
   incubation: Wait,  // from when the hen starts sitting on an egg until it hatches
@@ -31,6 +31,7 @@ pub type Entry =
   | band(EggId, Band, Day)
   | close(Number, Day)
   | found(EggId, Span)  // from when the egg was first due until its chick was found
+  | visit(Number, Visit)
 
 // The latest day on which the entry says that something happened.
 pub fn Entry.last_day(self) -> Day? {
@@ -39,6 +40,7 @@ pub fn Entry.last_day(self) -> Day? {
     :bird(_, _, facts) | :update(_, facts) => facts.hatched?.last
     :egg(_, days) | :hatch(_, days) | :found(_, days) => days.last
     :loss(_, loss) => loss.day
+    :visit(_, visit) => visit.day
     :gone(_, day) | :sitting(_, day) | :unhatched(_, day) | :close(_, day) => day
     :nest(_, _, day) | :band(_, _, day) => day
   }
@@ -48,6 +50,7 @@ pub fn Entry.nest_number(self) -> Number? {
   match self {
     :species(_, _) | :limit(_) | :bird(_, _, _) | :update(_, _) | :gone(_, _) => none
     :nest(number, _, _) | :sitting(number, _) | :unhatched(number, _) | :close(number, _) => number
+    :visit(number, _) => number
     :egg(id, _) | :hatch(id, _) | :found(id, _) | :loss(id, _) | :band(id, _, _) => id.nest
   }
 }

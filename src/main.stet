@@ -34,6 +34,7 @@ fn Session.run(self, command: Command) -> Text {
     :nest(father, mother, given) => @record(
       diary => :nest(next_number(diary.nests), Pair { father, mother }, given.on else @today)
     )
+    :visit(nest, given) => @record(_ => :visit(nest, given.visit(@today)))
     :egg(nest, given) => @record(diary => {
       :egg(EggId { nest, egg: next_number(diary.nest(nest).eggs) }, given.on else Span.only(@today))
     })

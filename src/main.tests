@@ -574,6 +574,123 @@ test "a chick is followed from its true hatch day to its band, whenever the keep
   with_pair(() => follow_season(lives, visits))
 }
 
+// Starts with five entries, the last of which is an egg in nest 1.
+fn with_one_egg(scene: fn()) {
+  with_empty_folder(() => {
+    enter([add_species, "bird JV-1 shama --sex male", "bird JV-2 shama --sex female"])
+    enter(["nest JV-1 JV-2 --on 2026-12-01", "egg 1 --on 2026-12-03"])
+    scene()
+  })
+}
+
+const first_visit = "visit 1 --eggs 3 --on 2026-12-05"
+const second_visit = "visit 1 --eggs 1 --chicks 1 --lost 1 --on 2026-12-16"
+
+test "a visit's counts become new eggs, chicks and losses" with scenarios {
+  with_one_egg(() => {
+    expect output_of(first_visit) == """
+      Entry 6: nest 1 visited on 2026-12-05: eggs 3, chicks 0
+      Nest 1: shama JV-1 x JV-2, open since 2026-12-01
+        3 laid: 3 incubating, 0 failed, 0 hatched
+        egg 1: laid 2026-12-03, incubating, due 2026-12-14..2026-12-20
+        egg 2: laid 2026-12-03..2026-12-05, incubating, due 2026-12-14..2026-12-20
+        egg 3: laid 2026-12-03..2026-12-05, incubating, due 2026-12-14..2026-12-20
+        Expecting 11-15 days of incubation, from the species' timing.
+
+      """
+
+    expect output_of(second_visit) == """
+      Entry 7: nest 1 visited on 2026-12-16: eggs 1, chicks 1, lost 1
+      Nest 1: shama JV-1 x JV-2, open since 2026-12-01
+        3 laid: 1 incubating, 1 failed, 1 hatched
+        egg 1: laid 2026-12-03, hatched 2026-12-14..2026-12-16, band fits 2026-12-21 (may fit 2026-12-19..2026-12-23)
+        egg 2: laid 2026-12-03..2026-12-05, incubating, due 2026-12-16..2026-12-19 (possible 2026-12-16..2026-12-20)
+        egg 3: laid 2026-12-03..2026-12-05, failed 2026-12-16
+        Expecting 11-14 days of incubation, from this nest's hatchings.
+
+      """
+  })
+}
+
+test "a visit is of today, and counts nothing, unless it says otherwise" with scenarios {
+  with_pair(() => {
+    enter(["nest M F --on 2027-01-01"])
+    expect output_of("visit 1") == """
+      Entry 5: nest 1 visited on 2027-01-20: eggs 0, chicks 0
+      Nest 1: shama M x F, open since 2027-01-01
+        0 laid: 0 incubating, 0 failed, 0 hatched
+
+      """
+  })
+}
+
+test "a visit's counts are 0 to 30" with scenarios {
+  with_one_egg(() => {
+    for option in ["--eggs", "--chicks", "--lost"] {
+      for count in ["-1", "31", "two"] {
+        expect run_command("visit 1 {option} {count}").exit_code == 2
+      }
+    }
+
+    expect output_of("visit 1 --eggs 30 --chicks 30 --lost 30")
+      .contains("90 laid: 30 incubating, 30 failed, 30 hatched")
+  })
+}
+
+test "a visit that doesn't fit its nest says what to enter, and saves nothing" with scenarios {
+  with_one_egg(() => {
+    enter([first_visit])
+    expect_refused("visit 2", "there's no nest 2")
+    expect_refused("visit 1 --eggs 3 --on 2027-01-21", "2027-01-21 is in the future")
+    expect_refused(
+      "visit 1 --eggs 3 --on 2026-12-04",
+      "that's before the nest's latest record (2026-12-05)",
+    )
+    expect_refused(
+      "visit 1 --eggs 1 --chicks 1 --on 2026-12-16",
+      "that leaves 1 egg missing; count any that are gone or thrown out with --lost",
+    )
+    expect_refused(
+      "visit 1 --eggs 3 --chicks 1 --on 2026-12-13",
+      "a chick wasn't due yet, so first say when it may have hatched, "
+        + "with hatch --on FIRST..LAST (after egg, if its egg isn't on record)",
+    )
+
+    // A missing chick is named ahead of a missing egg, and a new egg doesn't make up for it.
+    enter([second_visit])
+    for command in ["visit 1", "visit 1 --eggs 2", "visit 1 --eggs 1 --lost 1"] {
+      expect_refused(
+        command,
+        "that leaves 1 chick missing; first record a death with loss, or a banding with band",
+      )
+    }
+
+    enter(["band 1 1 C --on 2026-12-21", "visit 1 --lost 1", "close 1"])
+    expect_refused("visit 1", "that nest is closed")
+  })
+}
+
+test "a visit's early chick can make the next one due, as a find does" with scenarios {
+  with_pair(() => {
+    lay_three_eggs()
+    expect output_of("visit 1 --chicks 3 --on 2027-01-13")
+      .contains("egg 3: laid 2027-01-04, hatched 2027-01-12..2027-01-13")
+  })
+}
+
+test "later entries aren't checked against a visit's counts" with scenarios {
+  with_one_egg(() => {
+    enter([first_visit, second_visit, "egg 1 --on 2026-12-04", "loss 1 1 --on 2026-12-15"])
+    expect run_command("hatch 1 2 --on 2026-12-15")
+      == refusal("that's before the egg was last recorded unhatched (2026-12-16)")
+  })
+}
+
+test "two visits at once act as if one ran after the other" with scenarios {
+  other = each(first_visit, second_visit, "egg 1 --on 2026-12-04", "undo 5")
+  with_one_egg(() => check_concurrent(first_visit, other))
+}
+
 // A and B are chicks of M and F, and C is a chick of N and G.
 fn add_two_families() {
   enter(["bird N shama --sex male", "bird G shama --sex female", "gone N", "gone G"])
@@ -690,6 +807,7 @@ table Attempt  | arguments: Str {
   lose         | `loss 1 1 --why 'a "cicak" ate it'`
   band         | "band 1 1 A"
   close        | "close 1"
+  visit        | "visit 1 --eggs 1 --chicks 1 --on 2027-01-15"
 }
 
 type Step = attempt(Attempt) | undo(entries_back: EntriesBack)

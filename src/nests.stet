@@ -53,6 +53,16 @@ pub spec fn Egg.allows_hatching(self, day: Day, incubation: Wait) -> Bool {
 
 pub data Loss { day: Day, why: Text? = none }
 
+pub type Count = Int where 0 <= it <= 30
+
+// What the keeper counted in a nest, without telling its eggs apart.
+pub data Visit {
+  day: Day,
+  eggs: Count,    // whole
+  chicks: Count,  // living and unbanded
+  lost: Count,    // eggs that are newly missing, or were thrown out
+}
+
 pub type Nest {
   pub readonly pair: Pair,
   pub readonly species: SpeciesName,
@@ -60,6 +70,7 @@ pub type Nest {
   pub readonly sitting_since: Day? = none,
   pub readonly closed: Day? = none,
   pub readonly eggs: Map<Number, Egg> = Map(),
+  pub readonly visited: List<Day> = [],
   latest_record: Day,
 }
   // No egg is left behind in a closed nest.
@@ -97,6 +108,9 @@ pub type NestError =
   | nothing_incubating
   | still_incubating
   | too_early(Milestone, Day)
+  | chicks_missing(Int)
+  | eggs_missing(Int)
+  | chick_not_due
 
 pub table Milestone | description: Str {
   opened            | "the nest was opened"
@@ -119,6 +133,12 @@ pub NestError is Shown {
       :nothing_incubating => "no incubating egg in that nest had been laid by then"
       :still_incubating => "an egg is still incubating; record its hatching or its loss first"
       :too_early(milestone, day) => "that's before {milestone.description} ({day})"
+      :chicks_missing(count) => "that leaves {count.with_noun("chick", "chicks")} missing; "
+        + "first record a death with loss, or a banding with band"
+      :eggs_missing(count) => "that leaves {count.with_noun("egg", "eggs")} missing; "
+        + "count any that are gone or thrown out with --lost"
+      :chick_not_due => "a chick wasn't due yet, so first say when it may have hatched, "
+        + "with hatch --on FIRST..LAST (after egg, if its egg isn't on record)"
     }
   }
 }
@@ -144,6 +164,20 @@ pub fn Nest.tally(self) -> Tally {
   }
 
   tally
+}
+
+pub fn Nest.unbanded_chicks(self) -> Int {
+  @eggs.values().count(egg => egg.fate is :hatched(chick) and chick.state is :unbanded)
+}
+
+// The numbers of the incubating eggs, with the oldest first.
+pub fn Nest.incubating_by_age(self) -> List<Number> {
+  @eggs
+    .filter_map((number, egg) => {
+      if egg.fate is :incubating(_) { some((egg.laid.first, number)) } else { none }
+    })
+    .sorted()
+    .map(((_, number)) => number)
 }
 
 pub fn Nest.egg(self, number: Number) -> read Egg {
@@ -245,6 +279,33 @@ pub fn Nest.unbanded_chick(self, number: Number, day: Day) -> Chick {
   }
 
   chick
+}
+
+// Checks a visit's counts, and adds an egg for each one that's more than the nest had.
+pub fn Nest.begin_visit(edit self, visit: Visit) {
+  if @closed is not none { fail NestError.closed }
+  check_not_before(visit.day, :latest_record, @latest_record)
+
+  chicks = @unbanded_chicks()
+  if visit.chicks < chicks { fail NestError.chicks_missing(chicks - visit.chicks) }
+  new_eggs = visit.eggs + visit.chicks + visit.lost - @tally().incubating - chicks
+  if new_eggs < 0 { fail NestError.eggs_missing(-new_eggs) }
+
+  var first = @visited.last() else @opened
+  for _, egg in @eggs { first = later_of(first, egg.laid.first) }
+  for _ in 0..new_eggs { @lay(next_number(@eggs), Span { first, last: visit.day }) }
+}
+
+// Once the visit's chicks have hatched, the newest eggs are the lost ones, and the rest are whole.
+pub fn Nest.end_visit(edit self, visit: Visit) {
+  for _ in 0..visit.lost {
+    newest = @incubating_by_age().last() else panic("the visit began with an egg for each loss")
+    @lose(newest, Loss { day: visit.day })
+  }
+
+  if visit.eggs > 0 { @see_unhatched(visit.day) }
+  @visited.push(visit.day)
+  @note(visit.day)
 }
 
 pub fn Nest.close(edit self, day: Day) {

@@ -4,7 +4,7 @@ import ./days { Day, DayCount, Span, Wait }
 import ./entries { Limit, Timings }
 import ./family { Facts, Sex }
 import ./names { Band, SpeciesName }
-import ./nests { Number }
+import ./nests { Count, Number, Visit }
 
 // Follows nests from egg to banded bird, and advises on pairings.
 pub data Options {
@@ -21,6 +21,7 @@ pub type Command =
   | update(band: Band, BirdOptions)  // add or correct a bird's sex, age or parents
   | gone(band: Band, OnDay)  // a bird died, was sold or was never yours
   | nest(father: Band, mother: Band, OnDay)  // open a nest for a pair
+  | visit(nest: Number, VisitOptions)  // you counted a nest's eggs and chicks
   | egg(nest: Number, OnDays)  // an egg was laid
   | sitting(nest: Number, OnDay)  // the hen started to incubate
   | unhatched(nest: Number, OnDay)  // the nest's remaining eggs hadn't hatched yet
@@ -81,6 +82,21 @@ pub data OnDays {
 }
 
 OnDays is cli.Cli { on as "--on DATE" }
+
+pub data VisitOptions {
+  eggs: Count = 0,    // whole eggs
+  chicks: Count = 0,  // living chicks that have no band
+  lost: Count = 0,    // eggs that are newly missing, or that you threw out
+  on: Day?,           // the date, if it isn't today
+}
+
+VisitOptions is cli.Cli {
+  eggs as "--eggs N", chicks as "--chicks N", lost as "--lost N", on as "--on DATE"
+}
+
+pub fn VisitOptions.visit(self, today: Day) -> Visit {
+  Visit { day: @on else today, eggs: @eggs, chicks: @chicks, lost: @lost }
+}
 
 pub data HatchOptions {
   on: Span?,    // the day that you know it hatched, or FIRST..LAST; omit it if you found it today

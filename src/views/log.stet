@@ -3,7 +3,7 @@ import printf
 import /src/entries { EggId, Entry, Percent }
 import /src/family { Facts }
 import /src/journal { Journal }
-import /src/nests { Loss }
+import /src/nests { Loss, Visit }
 
 pub fn all_entries(journal: Journal) -> Text {
   var text = ""
@@ -32,6 +32,7 @@ pub fn describe(entry: Entry) -> Text {
     :loss(id, loss) => "{egg_name(id)} lost on {loss_details(loss)}"
     :band(id, band, day) => "nest {id.nest}: chick {id.egg} banded {band} on {day}"
     :close(number, day) => "nest {number} closed on {day}"
+    :visit(number, visit) => "nest {number} visited on {visit.day}: {counts(visit)}"
   }
 }
 
@@ -43,6 +44,11 @@ pub fn loss_details(loss: Loss) -> Text {
 }
 
 fn egg_name(id: EggId) -> Text { "nest {id.nest}: egg {id.egg}" }
+
+fn counts(visit: Visit) -> Text {
+  present = "eggs {visit.eggs}, chicks {visit.chicks}"
+  if visit.lost == 0 { present } else { "{present}, lost {visit.lost}" }
+}
 
 fn known_facts(facts: Facts) -> Text {
   var text = ""
