@@ -119,8 +119,13 @@ pub fn Journal.undo(edit self, number: Number) -> Change {
     fail JournalError.needed_by(bad.number)
   }
 
-  if reopened_egg(line.entry, diary) is some(id) and @next_to_affect(id, number) is some(later) {
-    fail JournalError.needed_by(later)
+  reopened = reopened_egg(line.entry, diary)
+  for at, later in @lines {
+    if at < number or later.is_undone { continue }
+    if (reopened is some(id) and would_affect(later.entry, id))
+        or builds_on(later.entry, line.entry) {
+      fail JournalError.needed_by(at + 1)
+    }
   }
 
   self = after
@@ -136,12 +141,20 @@ fn reopened_egg(undone: Entry, diary: Diary) -> EggId? {
 
 // A sighting is of whichever eggs are incubating, and a loss is of the egg unless it has hatched.
 // So both would still be accepted without an egg's ending, but would say something else.
-fn Journal.next_to_affect(self, id: EggId, after: Number) -> Number? {
-  for at, line in @lines {
-    if at < after or line.is_undone { continue }
-    if line.entry is :unhatched(nest, _) and nest == id.nest { return at + 1 }
-    if line.entry is :loss(lost, _) and lost == id { return at + 1 }
-  }
+fn would_affect(later: Entry, id: EggId) -> Bool {
+  (later is :unhatched(nest, _) and nest == id.nest) or (later is :loss(lost, _) and lost == id)
+}
 
-  none
+// A visit counts whatever its nest holds, and the other entries mean the eggs that it left. So
+// either could still be accepted without the other, but would be about different eggs.
+fn builds_on(later: Entry, earlier: Entry) -> Bool {
+  later.nest_number() == earlier.nest_number() and match (earlier, later) {
+    (:visit(_, _), _) => names_an_egg(later) or later is :unhatched(_, _)
+    (_, :visit(_, _)) => names_an_egg(earlier)
+    else => false
+  }
+}
+
+fn names_an_egg(entry: Entry) -> Bool {
+  entry is :egg(_, _) | :hatch(_, _) | :found(_, _) | :loss(_, _) | :band(_, _, _)
 }

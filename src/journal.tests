@@ -1,7 +1,9 @@
+import ./days { Span }
 import ./entries { EggId }
 import ./family { Facts }
 import ./fixtures { band, between, day, egg_id, on, pair, shama, shama_timings, species_name }
-import ./nests { Loss }
+import ./nests { Chick, Loss, Nest, Visit }
+import ./windows
 
 // A journal with the male M and the female F, and then these entries.
 fn journal_of(entries: [Entry]) -> Journal {
@@ -187,4 +189,128 @@ test "a species that was saved with a no-break space in its name keeps its birds
   diary = json.decode_saved<Journal>(saved).replay()
   expect diary.species.keys() == [species_name("murai-batu")]
   expect diary.family.bird(band("M")).species == species_name("murai-batu")
+}
+
+type Gap = Int where 0 <= it <= 6
+type UpToTwo = Int where 0 <= it <= 2
+type Slip = Int where -1 <= it <= 2
+
+// A visit's counts are drawn as changes to what its nest has, so that most are accepted.
+data Counting { more_eggs: Slip, more_chicks: Slip, lost: UpToTwo }
+type Act = count(Counting) | lay(days_ago: Gap) | sit | hatch_by_hand(Gap) | lose_first
+data Turn { nest: Few, days_later: Gap, act: Act }
+
+fn Counting.visit(self, nest: Nest, today: Int) -> Visit {
+  chicks = nest.eggs.count((_, egg) => egg.fate is :hatched(Chick { state: :unbanded, .. }))
+  Visit {
+    day: day(today),
+    eggs: (nest.tally().incubating + @more_eggs - @more_chicks - @lost).clamp(0, 30),
+    chicks: (chicks + @more_chicks).clamp(0, 30),
+    lost: @lost,
+  }
+}
+
+fn Turn.entry(self, diary: Diary, today: Int) -> Entry {
+  nest = diary.nest(@nest)
+  first = egg_id(@nest, nest.eggs.keys().first() else 1)
+  match @act {
+    :count(counting) => :visit(@nest, counting.visit(nest, today))
+    :lay(days_ago) => :egg(egg_id(@nest, nest.eggs.size + 1), on(today - days_ago))
+    :sit => :sitting(@nest, day(today))
+    :hatch_by_hand(doubt) => :hatch(first, between(today - doubt, today))
+    :lose_first => :loss(first, Loss { day: day(today) })
+  }
+}
+
+fn two_empty_nests() -> Journal {
+  journal_of([:nest(1, pair("M", "F"), day(0)), :nest(2, pair("M", "F"), day(0))])
+}
+
+fn Journal.accepts(edit self, entry: Entry) -> Bool {
+  _ = @add(day(999), _ => entry) catch _ { return false }
+  true
+}
+
+fn eggs_left(nest: Nest) -> List<(Day, Number)> {
+  nest.eggs.filter_map((number, egg) => {
+    if egg.fate is :incubating(_) { some((egg.laid.first, number)) } else { none }
+  })
+}
+
+// Enters a visit egg by egg, with the older kinds of entry. Returns none if it should be refused.
+fn by_hand(take diary: Diary, number: Number, visit: Visit, previous_visit: Day) -> Diary? {
+  eggs = diary.nest(number).eggs.values()
+  chicks = eggs.count(egg => egg.fate is :hatched(Chick { state: :unbanded, .. }))
+  had = chicks + eggs.count(egg => egg.fate is :incubating(_))
+  counted = visit.eggs + visit.chicks + visit.lost
+  if visit.chicks < chicks or counted < had { return none }
+
+  first = try (eggs.map(egg => egg.laid.first) + [previous_visit, day(0)]).max()
+  for new in 1..=counted - had {
+    diary.apply(:egg(egg_id(number, eggs.size + new), Span { first, last: visit.day }))
+  }
+
+  for _ in chicks..visit.chicks {
+    (_, oldest) = eggs_left(diary.nest(number)).min() else panic("there's an egg")
+    id = egg_id(number, oldest)
+    days = windows.days_until_found(diary, id, visit.day) catch _ { return none }
+    diary.apply(:found(id, days))
+  }
+
+  for _ in 0..visit.lost {
+    (_, newest) = eggs_left(diary.nest(number)).max() else panic("there's an egg")
+    diary.apply(:loss(egg_id(number, newest), Loss { day: visit.day }))
+  }
+
+  if not eggs_left(diary.nest(number)).is_empty() { diary.apply(:unhatched(number, visit.day)) }
+  diary
+}
+
+test "a visit does what its eggs, finds, losses and sighting would do by hand" (turns: [Turn; 14]) {
+  var journal = two_empty_nests(), today = 0, last_visits = [day(0); 2]
+  for turn in turns {
+    today += turn.days_later
+    before = journal.replay()
+    entry = turn.entry(before, today)
+    is_accepted = journal.accepts(entry)
+    :visit(number, visit) = entry else continue
+
+    model = by_hand(before, number, visit, last_visits[number - 1])
+    expect is_accepted == (model is not none)
+    expected = model else continue
+    after = journal.replay()
+    for nest in 1..=2 { expect after.nest(nest).eggs == expected.nest(nest).eggs }
+    last_visits[number - 1] = visit.day
+
+    (was, now) = (before.nest(number).tally(), after.nest(number).tally())
+    expect (now.incubating, now.failed) == (visit.eggs, was.failed + visit.lost)
+    expect after.nest(number).unbanded_chicks() == visit.chicks
+  }
+}
+
+test "undoing a visit leaves the diary as if it had never been entered" (turns: [Turn; 10]) {
+  var journal = two_empty_nests(), today = 0
+  for turn in turns {
+    today += turn.days_later
+    _ = journal.accepts(turn.entry(journal.replay(), today))
+  }
+
+  for at, line in journal.lines {
+    :visit(nest, _) = line.entry else continue
+    later = journal.lines[at + 1..].map(other => other.entry)
+    var without = Journal { lines: copy journal.lines[..at] }, is_allowed = true
+    for entry in later {
+      if not without.accepts(entry) { is_allowed = false }
+      if entry.nest_number() == nest and entry is not :visit(_, _) | :sitting(_, _) {
+        is_allowed = false
+      }
+    }
+
+    var undone = copy journal
+    if is_allowed {
+      expect undone.undo(at + 1).diary == without.replay()
+    } else {
+      expect undone.undo(at + 1) fails JournalError.needed_by(_)
+    }
+  }
 }
