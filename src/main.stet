@@ -5,6 +5,7 @@ import settings
 import system
 import zone
 import ./days { Day, Span }
+import ./deadlines
 import ./diary { Diary }
 import ./entries { EggId, Entry }
 import ./nests { Loss, Pair, next_number }
@@ -93,6 +94,11 @@ fn Session.record<E>(
   receipt += "Entry {change.number}: {log.describe(change.entry)}\n"
   if change.entry.nest_number() is some(nest) {
     receipt += nest_report.one_nest(change.diary, nest)
+  }
+
+  if change.entry is :visit(nest, _)
+      and deadlines.next_visit(change.diary, change.diary.nest(nest)) is some(next) {
+    receipt += "Visit again by {next.deadline}.\n"
   }
 
   // The diary records any pairing, but a close one shouldn't pass unnoticed.

@@ -596,6 +596,7 @@ test "a visit's counts become new eggs, chicks and losses" with scenarios {
         egg 2: laid 2026-12-03..2026-12-05, incubating, due 2026-12-14..2026-12-20
         egg 3: laid 2026-12-03..2026-12-05, incubating, due 2026-12-14..2026-12-20
         Expecting 11-15 days of incubation, from the species' timing.
+      Visit again by 2026-12-16.
 
       """
 
@@ -607,6 +608,7 @@ test "a visit's counts become new eggs, chicks and losses" with scenarios {
         egg 2: laid 2026-12-03..2026-12-05, incubating, due 2026-12-16..2026-12-19 (possible 2026-12-16..2026-12-20)
         egg 3: laid 2026-12-03..2026-12-05, failed 2026-12-16
         Expecting 11-14 days of incubation, from this nest's hatchings.
+      Visit again by 2026-12-18.
 
       """
   })
