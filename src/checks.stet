@@ -1,5 +1,6 @@
 // What the keeper has to look at on a given day.
 import ./days { Day, Span, Wait }
+import ./deadlines { NextVisit }
 import ./diary { Diary }
 import ./entries { Timings }
 import ./nests { Egg, Nest, Number }
@@ -10,6 +11,8 @@ pub table Task     | is_due: Bool {
   band_last_chance | true
   band_now         | true
   band_may_fit     | true
+  visit_with_bands | true
+  visit_today      | true
   band_missed      | true
   hatch_overdue    | true
   hatch_late       | true
@@ -17,6 +20,7 @@ pub table Task     | is_due: Bool {
   hatch_possible   | true
   look_for_egg     | true
   close_nest       | true
+  visit_later      | false
   band_later       | false
   hatch_later      | false
 }
@@ -108,9 +112,13 @@ fn nest_checks(diary: Diary, number: Number, nest: Nest, today: Day) -> List<Che
   }
 
   if nest.closed is none {
+    if deadlines.next_visit(diary, nest) is some(next) {
+      found.push(Check { task: visit_task(next, today), nest: number })
+    }
+
     if is_laying(nest, today) {
-      has_laid_today = nest.eggs.any((_, egg) => egg.laid.first == today)
-      if not has_laid_today { found.push(Check { task: :look_for_egg, nest: number }) }
+      has_looked = nest.visited.has(today) or nest.eggs.any((_, egg) => egg.laid.first == today)
+      if not has_looked { found.push(Check { task: :look_for_egg, nest: number }) }
     } else if found.all(other => other.task is :band_missed) {
       found.push(Check { task: :close_nest, nest: number })
     }
@@ -142,6 +150,11 @@ fn hatch_task(window: HatchWindow, today: Day) -> Task {
   if today < window.likely.first { return :hatch_possible }
   if today <= window.likely.last { return :hatch_due }
   if today <= window.possible.last { :hatch_late } else { :hatch_overdue }
+}
+
+fn visit_task(next: NextVisit, today: Day) -> Task {
+  if today < next.deadline { return :visit_later }
+  if today < next.bands_from { :visit_today } else { :visit_with_bands }
 }
 
 // If the day of hatching is uncertain, so is the chick's age.

@@ -426,6 +426,7 @@ test "today's checks go by the keeper's own date, with banding first" with scena
     expect output_of("today") == """
       Checks for 2027-01-20:
         nest 1 (M x F), chick 2: BAND today; band fits 2027-01-20..2027-01-22
+        nest 1 (M x F): VISIT NOW with bands: an unseen chick may be old enough
         nest 1 (M x F), egg 1: overdue: candle it, or record its hatching or loss; due 2027-01-15..2027-01-17 (possible 2027-01-13..2027-01-19)
         nest 2 (M x F): look for a new egg
 
@@ -763,6 +764,40 @@ test "an entry isn't undone if a visit's chick wasn't due without it" with scena
   with_one_egg(() => {
     enter([add_species.replace("11-15", "9-15"), "visit 1 --chicks 1 --on 2026-12-12"])
     expect_needed_by(6, 7)
+  })
+}
+
+test "today asks for a visit from its deadline, and for bands once one may fit" with scenarios {
+  with_one_egg(() => {
+    enter([first_visit])
+    expect output_of("today --on 2026-12-16") == """
+      Checks for 2026-12-16:
+        nest 1 (JV-1 x JV-2): VISIT today, so that any chick's age is known
+        nest 1 (JV-1 x JV-2), egg 1: look for a chick; due 2026-12-14..2026-12-20
+        nest 1 (JV-1 x JV-2), egg 2: look for a chick; due 2026-12-14..2026-12-20
+        nest 1 (JV-1 x JV-2), egg 3: look for a chick; due 2026-12-14..2026-12-20
+
+      """
+
+    enter([second_visit])
+    expect output_of("today --on 2026-12-21") == """
+      Checks for 2026-12-21:
+        nest 1 (JV-1 x JV-2), chick 1: BAND NOW, tomorrow may be too late; band fits 2026-12-21 (may fit 2026-12-19..2026-12-23)
+        nest 1 (JV-1 x JV-2): VISIT NOW with bands: an unseen chick may be old enough
+        nest 1 (JV-1 x JV-2), egg 2: overdue: candle it, or record its hatching or loss; due 2026-12-16..2026-12-19 (possible 2026-12-16..2026-12-20)
+
+      """
+
+    enter(["undo 6"])
+    expect output_of("today --on 2026-12-16") == """
+      Checks for 2026-12-16:
+        nest 1 (JV-1 x JV-2), egg 2: look for a chick; due 2026-12-16..2026-12-30 (possible 2026-12-16..2026-12-31)
+
+      Coming up:
+        nest 1 (JV-1 x JV-2): visit by 2026-12-18
+        nest 1 (JV-1 x JV-2), chick 1: too young to band; band fits 2026-12-21 (may fit 2026-12-19..2026-12-23)
+
+      """
   })
 }
 

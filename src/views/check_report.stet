@@ -1,6 +1,7 @@
 // A day's checks, in words.
 import /src/checks { Check, Task }
 import /src/days { Day }
+import /src/deadlines
 import /src/diary { Diary }
 import ./nest_report
 
@@ -8,6 +9,8 @@ table instruction(task: Task) -> Str {
   :band_last_chance => "BAND NOW, tomorrow may be too late"
   :band_now         => "BAND today"
   :band_may_fit     => "TRY THE BAND, and see that it stays on"
+  :visit_with_bands => "VISIT NOW with bands: an unseen chick may be old enough"
+  :visit_today      => "VISIT today, so that any chick's age is known"
   :band_missed      => "past its band age, and still unbanded"
   :hatch_overdue    => "overdue: candle it, or record its hatching or loss"
   :hatch_late       => "later than expected, but can still hatch"
@@ -15,6 +18,7 @@ table instruction(task: Task) -> Str {
   :hatch_possible   => "could hatch early"
   :look_for_egg     => "look for a new egg"
   :close_nest       => "close the nest once the parents are done with it"
+  :visit_later      => "visit by"
   :band_later       => "too young to band"
   :hatch_later      => "incubating"
 }
@@ -63,6 +67,11 @@ fn line(diary: Diary, found: Check) -> Text {
   nest = diary.nests.get(found.nest) else panic("a check is of a recorded nest")
   place = "  nest {found.nest} ({nest.pair.name()})"
   task = instruction(found.task)
+  if found.task is :visit_later {
+    next = deadlines.next_visit(diary, nest) else panic("only a nest with a deadline is visited")
+    return "{place}: {task} {next.deadline}\n"
+  }
+
   number = found.egg else return "{place}: {task}\n"
   egg = nest.eggs.get(number) else panic("a check is of a recorded egg")
   if egg.fate is :hatched(chick) {
