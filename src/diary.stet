@@ -13,7 +13,15 @@ pub type Diary {
   pub readonly limit: Limit = first_cousins,
   pub readonly family: Family,
   pub readonly nests: Map<Number, Nest> = Map(),
+
+  // Each find looks at its pair's nests, and a replay would be slow if it had to search for them.
+  pub readonly nests_by_pair: Map<Pair, List<Number>> = Map(),
 }
+  // Each nest is listed under its pair.
+  claim every number, nest in @nests {
+    @nests_by_pair.get(nest.pair) is some(listed) and listed.has(number)
+  }
+
   // Every banded chick is in the family tree.
   claim every id: EggId {
     if band_on(@nests, id) is some(band) { @family.birds.has(band) }
@@ -208,6 +216,7 @@ fn Diary.open_nest(edit self, number: Number, pair: Pair, day: Day) {
   }
 
   @nests[number] = Nest.new(pair, species, day)
+  @nests_by_pair.get_or_insert(pair, []).push(number)
 }
 
 // Which eggs the counts stand for is worked out on each replay, so that a visit takes over the eggs

@@ -179,8 +179,10 @@ fn pair_history(diary: Diary, pair: Pair, expected: Wait) -> List<Wait> {
   }
 
   var history = List<Wait>()
-  for _, nest in diary.nests {
-    if nest.pair == pair { history += incubations(nest, expected) }
+  numbers = diary.nests_by_pair.get(pair) else return history
+  for number in numbers {
+    nest = diary.nests.get(number) else panic("no nest ever leaves the diary")
+    history += incubations(nest, expected)
   }
 
   history

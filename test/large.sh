@@ -1,8 +1,11 @@
 #!/bin/sh
 # Runs the commands on a lifetime's diary: 30 generations, each with 100 nests of 4 banded chicks.
+# It's kept first egg by egg, and then by visits.
 set -eu
 
-awk '
+# Prints the diary, as kept egg by egg or by visits.
+write_diary() {
+  awk -v kept_by="$1" '
 function entry(kind, values) {
   gsub(/`/, "\"", values)
   printf "%s{\"entry\":{\"%s\":[%s]}}\n", count++ ? "," : "", kind, values
@@ -10,6 +13,9 @@ function entry(kind, values) {
 function band(year, bird) { return "`" year "-" bird "`" }
 function sex(bird) { return "{`sex`:`" (bird % 2 ? "female" : "male") "`}" }
 function date(year, day) { return "`" year "-" day "`" }
+function visit(day, eggs, chicks) {
+  entry("visit", nest ",{`day`:" date(year, day) ",`eggs`:" eggs ",`chicks`:" chicks ",`lost`:0}")
+}
 BEGIN {
   print "{\"lines\":["
   entry("species", "`shama`,{`incubation`:`11-15`,`band_age`:`5-7`,`rest`:30,`adult_age`:300}")
@@ -19,11 +25,16 @@ BEGIN {
       father = band(year - 1, 4 * cage)
       mother = band(year - 1, 4 * ((cage * 37 + year) % 100) + 1)
       entry("nest", ++nest ",{`father`:" father ",`mother`:" mother "}," date(year, "03-01"))
+      if (kept_by == "visits") {
+        visit("03-02", 1, 0); visit("03-05", 4, 0); visit("03-14", 3, 1); visit("03-16", 0, 4)
+      }
       for (egg = 1; egg <= 4; egg++) {
         id = "{`nest`:" nest ",`egg`:" egg "}"
         bird = 4 * cage + egg - 1
-        entry("egg", id "," date(year, "03-0" egg))
-        entry("hatch", id "," date(year, "03-16"))
+        if (kept_by == "eggs") {
+          entry("egg", id "," date(year, "03-0" egg))
+          entry("hatch", id "," date(year, "03-16"))
+        }
         entry("band", id "," band(year, bird) "," date(year, "03-22"))
         entry("update", band(year, bird) "," sex(bird))
       }
@@ -32,7 +43,8 @@ BEGIN {
     for (bird = 0; bird < 400; bird++) entry("gone", band(year - 1, bird) "," date(year, "06-01"))
   }
   print "]}"
-}' > songbird-diary.json
+}'
+}
 
 # Runs a command, and looks for the text in what it prints.
 expect_text() {
@@ -42,6 +54,7 @@ expect_text() {
   grep -qF -- "$text" out || { echo "$*: expected '$text', but got: $(head out)"; exit 1; }
 }
 
+write_diary eggs > songbird-diary.json
 expect_text 'Nothing to check' today
 expect_text '4 laid: 0 incubating, 0 failed, 4 hatched' nests
 expect_text '2020-399' birds
@@ -56,3 +69,13 @@ expect_text '66403. (undone)' log
 expect_text 'NEW added' bird NEW shama --hatched 2021-03-16 --father 2020-0 --mother 2020-5
 expect_text '2005-0 updated' update 2005-0 --hatched 2005-03-15
 expect_text '2020-0 gone' gone 2020-0
+
+write_diary visits > songbird-diary.json
+expect_text 'Nothing to check' today
+expect_text 'hatched 2020-03-14..2020-03-16, banded 2020-399' nests 3000
+expect_text 'nest 3001 opened' nest 2020-0 2020-5 --on 2021-03-01
+expect_text 'Visit again by 2021-03-14' visit 3001 --eggs 30 --on 2021-03-05
+expect_text '90 laid' visit 3001 --eggs 30 --chicks 30 --lost 30 --on 2021-03-14
+expect_text 'VISIT NOW with bands' today
+expect_text 'Undid entry 54403' undo 54403
+expect_text '30 incubating, 30 failed, 30 hatched' nests 3001
