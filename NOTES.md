@@ -1,7 +1,7 @@
 # Notes
 
 ## Open questions
-None.
+- **Rule 12 fails if the pair's earliest possible day moves after the deadline was given. Should the deadline allow for that?** A find's days widen with it, as rule 1 needs, so a chick that was found on time can lose its sure day. If eggs keep to their species' timing, the one known way is this: a hatching was entered by hand as 10-11 days for an 11-15 species, and a later find is the pair's third well-timed egg, so the diary learns that 10 is possible. A sitting that's dated later than it began has the same effect. For now, the deadline and the find follow the ticket's words, and the checks still ask for the band on every day that it may fit.
 
 ## Rules that must always hold
 1. I'm told to band a living chick on every day that its band may fit.
