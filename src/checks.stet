@@ -84,11 +84,30 @@ spec fn covers(found: [Check], diary: Diary, number: Number, nest: Nest, today: 
   }
 }
 
+// Whether the keeper is told of the nest's next visit, and told to make it from its deadline.
+spec fn covers_visit(found: [Check], next: NextVisit, number: Number, today: Day) -> Bool {
+  any one in found {
+    one.nest == number
+      and if today < next.deadline {
+        one.task is :visit_later
+      } else {
+        one.task is :visit_today | :visit_with_bands
+          and one.task.is_due
+          and (one.task is :visit_with_bands) == (today >= next.bands_from)
+      }
+  }
+}
+
 spec fn is_in(nest: Nest, found: Check) -> Bool { found.egg is not some(egg) or nest.eggs.has(egg) }
 
 pub fn checks(diary: Diary, today: Day) -> List<Check> {
   // No chick misses a day on which its band could fit, and no egg hatches unwatched.
   claim every number, nest in diary.nests { covers(result, diary, number, nest, today) }
+
+  // No deadline for a visit passes without a word.
+  claim every number, nest in diary.nests {
+    if deadlines.next_visit(diary, nest) is some(next) { covers_visit(result, next, number, today) }
+  }
 
   // Each check is of a nest or an egg that's on record.
   claim every found in result {
@@ -102,6 +121,10 @@ pub fn checks(diary: Diary, today: Day) -> List<Check> {
 
 fn nest_checks(diary: Diary, number: Number, nest: Nest, today: Day) -> List<Check> {
   claim covers(result, diary, number, nest, today)
+  claim if deadlines.next_visit(diary, nest) is some(due) {
+    covers_visit(result, due, number, today)
+  }
+
   claim every one in result { one.nest == number and is_in(nest, one) }
 
   var found = List<Check>()

@@ -3,7 +3,9 @@ import ./days { Day, Span, Wait }
 import ./entries { EggId, Entry, Limit, Timings }
 import ./family { Facts, Family, FamilyError }
 import ./names { Band, SpeciesName }
-import ./nests { Chick, Egg, Nest, NestError, Number, Pair, Visit, keeps_eggs }
+import ./nests {
+  Chick, Egg, Fate, Nest, NestError, Number, Pair, Visit, keeps_eggs, lost_or_seen, same_or_found,
+}
 import ./windows { FoundEarly }
 
 const first_cousins: Limit = 12.5
@@ -48,9 +50,22 @@ spec fn awaits_band(all: Map<Number, Nest>, id: EggId) -> Bool {
   egg_at(all, id) is some(egg) and egg.fate is :hatched(chick) and chick.state is :unbanded
 }
 
-// Whether the entry fits with this egg's really hatching on this day.
-spec fn is_truthful(entry: Entry, id: EggId, egg: Egg, day: Day, incubation: Wait) -> Bool {
+// Whether the entry fits with this egg's really hatching on this day. A visit names no egg, so it's
+// judged by what it made of this one.
+spec fn is_truthful(
+  entry: Entry,
+  id: EggId,
+  egg: Egg,
+  became: Fate,
+  day: Day,
+  incubation: Wait,
+) -> Bool {
   match entry {
+    :visit(nest, visit) if nest == id.nest and egg.fate is :incubating(_) => match became {
+      :incubating(_) => visit.day <= day
+      :hatched(_) => day <= visit.day and day.number - egg.laid.first.number >= incubation.least
+      :failed(_) => false
+    }
     :unhatched(nest, seen) if nest == id.nest and egg.fate is :incubating(_) => seen <= day
     :hatch(named, days) if named == id => days.first <= day <= days.last
     :found(named, days) if named == id => day <= days.last
@@ -156,10 +171,10 @@ pub fn Diary.apply(edit self, entry: Entry) {
   }
 
   claim every one: EggId, real: Day, incubation: Wait {
-    if egg_at(old @nests, one) is some(was)
-        and was.allows_hatching(real, incubation)
-        and is_truthful(entry, one, was, real, incubation) {
-      egg_at(@nests, one) is some(now) and now.allows_hatching(real, incubation)
+    if egg_at(old @nests, one) is some(was) and was.allows_hatching(real, incubation) {
+      egg_at(@nests, one) is some(now)
+        and (now.allows_hatching(real, incubation)
+          or not is_truthful(entry, one, was, now.fate, real, incubation))
     }
   }
 
@@ -169,6 +184,15 @@ pub fn Diary.apply(edit self, entry: Entry) {
     if awaits_band(old @nests, one) and not awaits_band(@nests, one) {
       entry is :band(named, _, _) | :loss(named, _) and named == one
     }
+  }
+
+  // After a visit, the nest has just what was counted, and only the lost eggs have failed.
+  claim if succeeds and entry is :visit(visited, counted) {
+    (old @nests).get(visited) is some(was)
+      and @nests.get(visited) is some(now)
+      and now.whole_eggs() == counted.eggs
+      and now.waiting_chicks() == counted.chicks
+      and now.failed_eggs() == was.failed_eggs() + counted.lost
   }
 
   match entry {
@@ -219,17 +243,96 @@ fn Diary.open_nest(edit self, number: Number, pair: Pair, day: Day) {
   @nests_by_pair.get_or_insert(pair, []).push(number)
 }
 
+// Whether the nests are the same, but for one's eggs and visits.
+spec fn only_eggs_differ(
+  before: Map<Number, Nest>,
+  after: Map<Number, Nest>,
+  number: Number,
+) -> Bool {
+  every kept, was in before {
+    after.get(kept) is some(now)
+      and if kept == number {
+        now.pair == was.pair
+          and now.opened == was.opened
+          and now.sitting_since == was.sitting_since
+          and now.closed == was.closed
+          and every day in was.visited { now.visited.has(day) }
+      } else {
+        identical(now, was)
+      }
+  }
+}
+
 // Which eggs the counts stand for is worked out on each replay, so that a visit takes over the eggs
 // and chicks of an earlier one that's undone.
 fn Diary.visit_nest(edit self, number: Number, visit: Visit) {
+  claim only_eggs_differ(old @nests, @nests, number)
+  claim if (old @nests).get(number) is some(before) and @nests.get(number) is some(after) {
+    every kept, was in before.eggs {
+      after.eggs.get(kept) is some(now)
+        and (same_or_found(was, now, visit.day) or lost_or_seen(was, now, visit.day))
+    }
+  }
+
+  claim every kept, was in old @nests { @nests.get(kept) is some(now) and keeps_eggs(was, now) }
+  claim every one: EggId {
+    if egg_at(old @nests, one) is some(was) {
+      egg_at(@nests, one) is some(now)
+        and (now == was
+          or (one.nest == number
+            and (same_or_found(was, now, visit.day) or lost_or_seen(was, now, visit.day))))
+    }
+  }
+
+  claim every earlier: Entry {
+    if (old self).shows(earlier) { @shows(earlier) }
+  }
+
+  claim if succeeds {
+    (old @nests).get(number) is some(before)
+      and @nests.get(number) is some(after)
+      and after.visited.has(visit.day)
+      and after.whole_eggs() == visit.eggs
+      and after.waiting_chicks() == visit.chicks
+      and after.failed_eggs() == before.failed_eggs() + visit.lost
+  }
+
   @change_nest(number, nest => nest.begin_visit(visit))
 
   // One find can show that the nest is early, and so make the next egg due.
-  for _ in @nest(number).unbanded_chicks()..visit.chicks { @find_chick(number, visit.day) }
+  for chicks in @nest(number).unbanded_chicks()..visit.chicks {
+    invariant only_eggs_differ(old @nests, @nests, number)
+    invariant (old @nests).get(number) is some(before)
+      and @nests.get(number) is some(after)
+      and after.waiting_chicks() == chicks
+      and after.whole_eggs() + chicks == visit.eggs + visit.chicks + visit.lost
+      and after.failed_eggs() == before.failed_eggs()
+      and every kept, was in before.eggs {
+        after.eggs.get(kept) is some(now) and same_or_found(was, now, visit.day)
+      }
+
+    @find_chick(number, visit.day)
+  }
+
   @change_nest(number, nest => nest.end_visit(visit))
 }
 
 fn Diary.find_chick(edit self, number: Number, day: Day) {
+  claim only_eggs_differ(old @nests, @nests, number)
+  claim if (old @nests).get(number) is some(before) and @nests.get(number) is some(after) {
+    every kept, was in before.eggs {
+      after.eggs.get(kept) is some(now) and same_or_found(was, now, day)
+    }
+  }
+
+  claim if succeeds {
+    (old @nests).get(number) is some(before)
+      and @nests.get(number) is some(after)
+      and after.whole_eggs() == before.whole_eggs() - 1
+      and after.waiting_chicks() == before.waiting_chicks() + 1
+      and after.failed_eggs() == before.failed_eggs()
+  }
+
   oldest = @nest(number).incubating_by_age().first()
     else panic("the visit began with an egg for each new chick")
   days = windows.days_until_found(
@@ -251,6 +354,10 @@ fn Diary.band_chick(edit self, id: EggId, band: Band, day: Day) {
       and @nests.get(id.nest) is some(home)
       and bird.facts.father == home.pair.father
       and bird.facts.mother == home.pair.mother
+  }
+
+  claim every other: EggId {
+    if other != id { egg_at(@nests, other) == egg_at(old @nests, other) }
   }
 
   hatched = @days_hatched(id, day)

@@ -96,6 +96,24 @@ spec fn can_become(was: Fate, now: Fate) -> Bool {
   }
 }
 
+// Whether the egg is as it was, or has gone from incubating to a chick that was found that day.
+pub spec fn same_or_found(was: Egg, now: Egg, day: Day) -> Bool {
+  now == was
+    or (now.laid == was.laid
+      and was.fate is :incubating(seen)
+      and now.fate is :hatched(chick)
+      and chick.state is :unbanded
+      and chick.found_after == seen
+      and chick.hatched.last == day)
+}
+
+// Whether the egg was incubating, and has now failed or was seen whole that day.
+pub spec fn lost_or_seen(was: Egg, now: Egg, day: Day) -> Bool {
+  now.laid == was.laid
+    and was.fate is :incubating(_)
+    and (now.fate is :failed(_) or now.fate == :incubating(day))
+}
+
 pub type NestError =
   | closed
   | no_such_egg(Number)
@@ -151,6 +169,7 @@ pub fn Nest.new(pair: Pair, species: SpeciesName, opened: Day) -> Nest {
 
 pub fn Nest.tally(self) -> Tally {
   claim result.incubating + result.failed + result.hatched == @eggs.size
+  claim result.incubating == @whole_eggs()
   claim result.failed == @eggs.values().count(egg => egg.fate is :failed(_))
   claim result.hatched == @eggs.values().count(egg => egg.fate is :hatched(_))
 
@@ -167,11 +186,17 @@ pub fn Nest.tally(self) -> Tally {
 }
 
 pub fn Nest.unbanded_chicks(self) -> Int {
+  claim result == @waiting_chicks()
+
   @eggs.values().count(egg => egg.fate is :hatched(chick) and chick.state is :unbanded)
 }
 
 // The numbers of the incubating eggs, with the oldest first.
 pub fn Nest.incubating_by_age(self) -> List<Number> {
+  claim every listed in result {
+    @eggs.get(listed) is some(egg) and egg.fate is :incubating(_)
+  }
+
   @eggs
     .filter_map((number, egg) => {
       if egg.fate is :incubating(_) { some((egg.laid.first, number)) } else { none }
@@ -182,6 +207,14 @@ pub fn Nest.incubating_by_age(self) -> List<Number> {
 
 pub fn Nest.egg(self, number: Number) -> read Egg {
   @eggs.get(number) else fail NestError.no_such_egg(number)
+}
+
+pub spec fn Nest.whole_eggs(self) -> Int { @eggs.values().count(egg => egg.fate is :incubating(_)) }
+
+pub spec fn Nest.failed_eggs(self) -> Int { @eggs.values().count(egg => egg.fate is :failed(_)) }
+
+pub spec fn Nest.waiting_chicks(self) -> Int {
+  @eggs.values().count(egg => egg.fate is :hatched(Chick { state: :unbanded, .. }))
 }
 
 pub spec fn Nest.band_on(self, number: Number) -> Band? {
@@ -215,6 +248,10 @@ pub fn Nest.see_unhatched(edit self, day: Day) {
       and (now.fate == was.fate or (was.fate is :incubating(_) and now.fate == :incubating(day)))
   }
 
+  claim @whole_eggs() == (old self).whole_eggs()
+    and @failed_eggs() == (old self).failed_eggs()
+    and @waiting_chicks() == (old self).waiting_chicks()
+
   if not @eggs.any((_, egg) => egg.fate is :incubating(_) and egg.laid.first <= day) {
     fail NestError.nothing_incubating
   }
@@ -235,6 +272,22 @@ pub fn Nest.hatch(edit self, number: Number, days: Span, was_found: Bool = false
     == ((old @eggs).get(number) is some(was)
       and was.fate is :incubating(whole)
       and whole <= days.last)
+
+  // It changes no other egg, and drops only the days before this one was last seen whole.
+  claim every other: Number {
+    if fails or other != number { @eggs.get(other) == (old @eggs).get(other) }
+  }
+
+  claim if succeeds {
+    (old @eggs).get(number) is some(Egg { laid, fate: :incubating(whole) })
+      and @eggs.get(number) is some(now)
+      and now.laid == laid
+      and now.fate is :hatched(chick)
+      and chick.state is :unbanded
+      and chick.hatched.first == later_of(days.first, whole)
+      and chick.hatched.last == days.last
+      and chick.found_after == if was_found { some(whole) } else { none }
+  }
 
   egg = @egg(number)
   :incubating(seen) = egg.fate else fail NestError.not_incubating(number)
@@ -264,6 +317,10 @@ pub fn Nest.lose(edit self, number: Number, loss: Loss) {
 }
 
 pub fn Nest.band(edit self, number: Number, band: Band, day: Day) {
+  claim every other: Number {
+    if fails or other != number { @eggs.get(other) == (old @eggs).get(other) }
+  }
+
   chick = Chick { ..@unbanded_chick(number, day), state: :banded(band) }
   @eggs[number] = Egg { ..@egg(number), fate: :hatched(chick) }
   @note(day)
@@ -283,6 +340,14 @@ pub fn Nest.unbanded_chick(self, number: Number, day: Day) -> Chick {
 
 // Checks a visit's counts, and adds an egg for each one that's more than the nest had.
 pub fn Nest.begin_visit(edit self, visit: Visit) {
+  claim every kept, was in old @eggs { @eggs.get(kept) == was }
+  claim every any_egg: Number { @band_on(any_egg) == (old self).band_on(any_egg) }
+  claim @failed_eggs() == (old self).failed_eggs()
+  claim if succeeds {
+    @waiting_chicks() <= visit.chicks
+      and @whole_eggs() + @waiting_chicks() == visit.eggs + visit.chicks + visit.lost
+  }
+
   if @closed is not none { fail NestError.closed }
   check_not_before(visit.day, :latest_record, @latest_record)
 
@@ -298,7 +363,23 @@ pub fn Nest.begin_visit(edit self, visit: Visit) {
 
 // Once the visit's chicks have hatched, the newest eggs are the lost ones, and the rest are whole.
 pub fn Nest.end_visit(edit self, visit: Visit) {
-  for _ in 0..visit.lost {
+  claim every any_egg: Number { @band_on(any_egg) == (old self).band_on(any_egg) }
+  claim every kept, was in old @eggs {
+    @eggs.get(kept) is some(now) and (now == was or lost_or_seen(was, now, visit.day))
+  }
+
+  claim if succeeds {
+    @visited.has(visit.day)
+      and @whole_eggs() == (old self).whole_eggs() - visit.lost
+      and @failed_eggs() == (old self).failed_eggs() + visit.lost
+      and @waiting_chicks() == (old self).waiting_chicks()
+  }
+
+  for lost in 0..visit.lost {
+    invariant @whole_eggs() == (old self).whole_eggs() - lost
+      and @failed_eggs() == (old self).failed_eggs() + lost
+      and @waiting_chicks() == (old self).waiting_chicks()
+
     newest = @incubating_by_age().last() else panic("the visit began with an egg for each loss")
     @lose(newest, Loss { day: visit.day })
   }

@@ -180,7 +180,15 @@ fn pair_history(diary: Diary, pair: Pair, expected: Wait) -> List<Wait> {
 
   var history = List<Wait>()
   numbers = diary.nests_by_pair.get(pair) else return history
-  for number in numbers {
+  for at, number in numbers {
+    invariant every done in numbers[..at] {
+      every days: Int {
+        if diary.nests.get(done) is some(other) and has_hatched_sooner(other, days) {
+          any taken in history { taken.most < days }
+        }
+      }
+    }
+
     nest = diary.nests.get(number) else panic("no nest ever leaves the diary")
     history += incubations(nest, expected)
   }

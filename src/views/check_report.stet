@@ -3,6 +3,7 @@ import /src/checks { Check, Task }
 import /src/days { Day }
 import /src/deadlines
 import /src/diary { Diary }
+import /src/nests { Nest }
 import ./nest_report
 
 table instruction(task: Task) -> Str {
@@ -67,16 +68,17 @@ fn line(diary: Diary, found: Check) -> Text {
   nest = diary.nests.get(found.nest) else panic("a check is of a recorded nest")
   place = "  nest {found.nest} ({nest.pair.name()})"
   task = instruction(found.task)
-  if found.task is :visit_later {
-    next = deadlines.next_visit(diary, nest) else panic("only a nest with a deadline is visited")
-    return "{place}: {task} {next.deadline}\n"
-  }
-
-  number = found.egg else return "{place}: {task}\n"
+  number = found.egg else return "{place}: {task}{visit_date(diary, nest, found.task)}\n"
   egg = nest.eggs.get(number) else panic("a check is of a recorded egg")
   if egg.fate is :hatched(chick) {
     "{place}, chick {number}: {task}; {nest_report.band_dates(diary, nest, egg, chick)}\n"
   } else {
     "{place}, egg {number}: {task}; {nest_report.hatch_dates(diary, nest, egg)}\n"
   }
+}
+
+fn visit_date(diary: Diary, nest: Nest, task: Task) -> Text {
+  if task is not :visit_later { return "" }
+  next = deadlines.next_visit(diary, nest) else panic("only a nest with a deadline is visited")
+  " {next.deadline}"
 }
