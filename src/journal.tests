@@ -82,6 +82,14 @@ test "a saved diary with every kind of entry is read, replayed and saved without
   expect json.decode_saved<Journal>(json.encode(journal)) == journal
 }
 
+test "a visit is saved as its date and counts" {
+  saved = `{"lines":[{"entry":{"visit":[1,{"day":"1970-01-03","eggs":3,"chicks":2,"lost":1}]},`
+    + `"is_undone":false}]}`
+  journal = json.decode_saved<Journal>(saved)
+  expect journal.lines[0].entry == :visit(1, Visit { day: day(2), eggs: 3, chicks: 2, lost: 1 })
+  expect json.encode(journal) == saved
+}
+
 // With so few nests and eggs, random steps often name the same one.
 type Few = Int where 1 <= it <= 2
 type Step = hatch(Few, Few) | find(Few, Few) | lose(Few, Few) | look(Few) | undo(Back)
