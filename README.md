@@ -25,6 +25,7 @@ That prints:
 
     Checks for 2027-01-06:
       nest 1 (JV-1 x JV-2), chick 1: BAND today; band fits 2027-01-06..2027-01-07 (may fit 2027-01-05..2027-01-08)
+      nest 1 (JV-1 x JV-2): VISIT NOW with bands: an unseen chick may be old enough
       nest 1 (JV-1 x JV-2), egg 2: overdue: candle it, or record its hatching or loss; due 2026-12-31..2027-01-02 (possible 2026-12-31..2027-01-03)
 
 Enter a hatching by what you know of it:
@@ -45,6 +46,33 @@ If you can't tell which egg hatched, name the oldest. To teach the diary a pair'
     songbird close 1                              # once the parents are done; their rest starts
     songbird nests 1
 
+## Keeping a nest by visits
+You needn't tell the eggs apart. At each visit, count the whole eggs, the living unbanded chicks, and the eggs that are newly missing or thrown out. Each count is 0 to 30, and is 0 if you leave it out. Here's another way to keep nest 1:
+
+    songbird nest JV-1 JV-2 --on 2026-12-01
+    songbird visit 1 --eggs 1 --on 2026-12-02                        # Visit again by 2026-12-14.
+    songbird visit 1 --eggs 3 --on 2026-12-05                        # Visit again by 2026-12-14.
+    songbird visit 1 --eggs 3 --on 2026-12-14                        # Visit again by 2026-12-16.
+    songbird visit 1 --eggs 1 --chicks 1 --lost 1 --on 2026-12-16    # Visit again by 2026-12-18.
+    songbird visit 1 --chicks 2 --on 2026-12-18
+
+The last of those prints:
+
+    Entry 9: nest 1 visited on 2026-12-18: eggs 0, chicks 2
+    Nest 1: murai-batu JV-1 x JV-2, open since 2026-12-01
+      3 laid: 0 incubating, 1 failed, 2 hatched
+      egg 1: laid 2026-12-01..2026-12-02, hatched 2026-12-14..2026-12-16, band fits 2026-12-21 (may fit 2026-12-19..2026-12-23)
+      egg 2: laid 2026-12-02..2026-12-05, hatched 2026-12-16..2026-12-18, band fits 2026-12-23 (may fit 2026-12-21..2026-12-25)
+      egg 3: laid 2026-12-02..2026-12-05, failed 2026-12-16
+
+Then `band` each chick and `close` the nest, as above. A banded chick is no longer counted.
+
+Anything more than the nest had is a new egg. Each extra chick is a find, from the oldest egg, and the lost eggs are the newest. A visit is refused if a chick is missing (first enter its `loss` or `band`), if an egg is (count it with `--lost`), or if a chick wasn't due yet (first give its days with `hatch --on`).
+
+**Counts can't show one chick replacing another.** If one dies and another hatches between visits, it looks as if an egg is missing, and `--lost` would give the new chick the dead one's age. So enter the death with `loss` before the visit.
+
+`today` says when to visit each nest that has incubating eggs, however you keep it: "visit by DATE", then "VISIT today" from that date, and "VISIT NOW with bands" once an unseen chick may be old enough. Visit when told, and each recorded egg's chick has a day when its band surely fits. That needs the eggs to keep to their species' timing, and bands to fit at more than one age. The day can still be lost if the diary then learns that the pair may be quicker, as NOTES.md explains.
+
 ## Choosing pairs
     songbird update JV-3 --sex male
     songbird birds
@@ -61,7 +89,11 @@ Use `gone` for a banded bird that dies or is sold. To enter a bought bird's ance
     songbird log
     songbird undo 14
 
-An entry can be undone unless a later one depends on it. So to correct a hatching, first undo that nest's later `unhatched` entries, and enter them again afterward. The exit code is 1 if a command is refused or the diary can't be read or saved, 2 for a wrong command line, and 3 if only the output was lost.
+An entry can be undone unless a later one depends on it. So to correct a hatching, first undo that nest's later `unhatched` entries, and enter them again afterward.
+
+An undone visit is as if you'd never entered it: later visits keep their counts, and take over its eggs and chicks. That's refused if they can't, or if the nest has a later `egg`, `unhatched`, `hatch`, `loss` or `band`. Nor can an `egg`, `hatch`, `loss` or `band` be undone ahead of a later visit to its nest.
+
+The exit code is 1 if a command is refused or the diary can't be read or saved, 2 for a wrong command line, and 3 if only the output was lost.
 
 To catch a mistyped year, `bird`, `update`, `nest` and `gone` refuse a date or a parent that makes one of these clashes, and name both records:
 - a bird hatched before its father or mother did, or on the same day
@@ -74,11 +106,17 @@ Ranges clash only if no days in them would do, and an unknown hatch date clashes
 The numbers are those of the rules in NOTES.md. No proof says that a command can't crash.
 
 **Banding (1, 8)**
-- Proved: if what you enter is true, no entry rules out the day that a chick really hatched. For a find, that takes for granted that the egg didn't hatch sooner than its species can, or than one of its pair's eggs surely has.
+- Proved: if what you enter is true, no entry rules out the day that a chick really hatched. For a find, that takes for granted that the egg didn't hatch sooner than its species can, or than one of its pair's eggs surely has. For a visit, it also takes for granted that each chick and loss was put down to the right egg.
 - Proved: `hatch` enters the chick as found, unless you give its days by `--on` without `--found`.
 - Proved: the day's checks ask for a band on every day that a living, unbanded chick could be the right age, and warn you on any day that could be its last. They include each incubating egg from the first day that its species could hatch, or sooner if one of its pair's eggs surely has.
 - Proved: the report has a line for each check that's due, ahead of "Coming up".
 - Only tested: that an undo leaves the other entries meaning what they did, that the order in which you enter hatchings makes no difference, that the recorded days are no wider than they need be, how the likely days narrow, and the dates printed beside a check. One test follows chicks with known hatch days through random visits to their bands.
+
+**Visits (11, 12)**
+- Proved: after a visit, the nest has just the whole eggs and unbanded chicks that you counted, and just as many more failed eggs as you said were lost.
+- Proved: a nest has a deadline just when an egg is incubating, and it's later than the first day that one could hatch. Going by the pair's timing at that point, a chick that hatches by the deadline is then no older than the band ages' spread, unless bands fit at only one age. The day's checks include every deadline, and it's due from its day.
+- Only tested: which visits are refused, which eggs are new, hatched or lost, and their dates, all compared with entering them by hand. So are the deadline's exact day, printing it, and that an undone visit leaves no trace.
+- Only tested: rule 12 as a whole. One test follows real eggs through a keeper who only counts them and visits when told, and checks that each chick's days hold its real one, whichever egg it was put down to.
 
 **Eggs and bands (2, 3)**
 - Proved: each egg is counted under its own fate, and the counts add up to those laid. Short of an undo, no egg disappears or has two endings. A closed nest has none incubating.
@@ -102,9 +140,9 @@ The numbers are those of the rules in NOTES.md. No proof says that a command can
 
 **Your records (7, 10)**
 - Proved: an accepted entry is added at the end of the log, and a refused one changes nothing. Only `undo` strikes one out, and only the one that you named. No entry is erased or rewritten, and no undo leaves entries that contradict each other.
-- Proved: the diary that the reports read has every bird, nest, egg, hatching, loss, band and closing that you haven't undone. The compiler checks that only one function writes files.
+- Proved: the diary that the reports read has every bird, nest, egg, hatching, loss, band and closing that you haven't undone, and the day of each such visit. The compiler checks that only one function writes files.
 - Only tested: that entries take effect in order and undone ones have none, that older diaries still open, even with clashes, and saving and loading, with power cuts and two commands at once.
 
 Reading the command line, passing it to the right entry or report, and printing the result are only tested. That no bird is its own ancestor is checked as the program runs.
 
-On a test diary of 12,400 birds, with 400 ready to breed, `pairs` takes under a second.
+On a test diary of 12,400 birds, with 400 ready to breed, `pairs` takes under a second. With its 3,000 nests kept by visits, `today` takes about 0.05 s.
