@@ -1,7 +1,7 @@
 # Notes
 
 ## Open questions
-- **Rule 12 fails if the pair's earliest possible day moves after the deadline was given. Should the deadline allow for that?** A find's days widen with it, as rule 1 needs, so a chick that was found on time can lose its sure day. If eggs keep to their species' timing, the one known way is this: a hatching was entered by hand as 10-11 days for an 11-15 species, and a later find is the pair's third well-timed egg, so the diary learns that 10 is possible. A sitting that's dated later than it began has the same effect. For now, the deadline and the find follow the ticket's words, and the checks still ask for the band on every day that it may fit.
+None.
 
 ## Rules that must always hold
 1. I'm told to band a living chick on every day that its band may fit.
@@ -15,7 +15,7 @@
 9. No bird, update, nest or `gone` that I enter adds a clash of dates, in whatever order I enter them.
 10. Every diary that opened before still opens, with all of its records.
 11. After a visit, the nest has just the eggs and chicks that I counted, and no egg fails unless I said so.
-12. If I visit when told, and eggs keep to their species' timing, each recorded egg's chick has a day when its band surely fits, unless bands fit at only one age.
+12. If I visit when told, and eggs keep to their species' timing, each recorded egg's chick has a day when its band surely fits, unless bands fit at only one age. That day is promised only while the pair's earliest possible day stays as it was when the deadline was given.
 
 ## Other rules
 - Bands ignore case, and a space is the same as a hyphen. They're ASCII, unique across species, and never reused. Species' names are compared in the same way.

@@ -71,7 +71,7 @@ Anything more than the nest had is a new egg. Each extra chick is a find, from t
 
 **Counts can't show one chick replacing another.** If one dies and another hatches between visits, it looks as if an egg is missing, and `--lost` would give the new chick the dead one's age. So enter the death with `loss` before the visit.
 
-`today` says when to visit each nest that has incubating eggs, however you keep it: "visit by DATE", then "VISIT today" from that date, and "VISIT NOW with bands" once an unseen chick may be old enough. Visit when told, and each recorded egg's chick has a day when its band surely fits. That needs the eggs to keep to their species' timing, and bands to fit at more than one age. The day can still be lost if the diary then learns that the pair may be quicker, as NOTES.md explains.
+`today` says when to visit each nest that has incubating eggs, however you keep it: "visit by DATE", then "VISIT today" from that date, and "VISIT NOW with bands" once an unseen chick may be old enough. Visit when told, and each recorded egg's chick has a day when its band surely fits. That needs the eggs to keep to their species' timing, and bands to fit at more than one age. The day is promised only while the pair's earliest possible day stays as it was when the deadline was given. If the diary then learns that the pair may be quicker, a find's days widen, and you're still asked to try the band on every day that it may fit.
 
 ## Choosing pairs
     songbird update JV-3 --sex male

@@ -131,7 +131,7 @@ test "a keeper who visits when told has a sure day for each recorded egg's chick
   }
 }
 
-// NOTES.md has this as an open question.
+// Rule 12 in NOTES.md promises no sure day once the pair's earliest possible day has moved.
 test "a chick can lose its sure day if its find teaches that the pair may be early" {
   var diary = diary_with(clutch(1, 0) + [:sitting(1, day(3))])
   diary.apply(:hatch(egg_id(1, 1), between(13, 14)))
