@@ -16,9 +16,12 @@ None.
 10. Every diary that opened before still opens, with all of its records.
 11. After a visit, the nest has just the eggs and chicks that I counted, and no egg fails unless I said so.
 12. If I visit when told, and eggs keep to their species' timing, each recorded egg's chick has a day when its band surely fits, unless bands fit at only one age. That day is promised only while the pair's earliest possible day stays as it was when the deadline was given.
+13. A rebanded bird keeps its whole history: its family, its nests, its rest, and what the diary has learned of its pairs' timing.
 
 ## Other rules
 - Bands ignore case, and a space is the same as a hyphen. They're ASCII, unique across species, and never reused. Species' names are compared in the same way.
+- A band that was replaced is never reused either, even for the same bird. So `reband` refuses a new band that any bird wears or has worn. Undoing a `reband` frees its new band.
+- A rebanded bird keeps its place in every list, and among pairs that tie.
 - A record is refused if it's in the future or contradicts its nest's other records, and never for being earlier or later than expected.
 - Incubation counts from the later of an egg's laying and the hen's sitting. If no sitting is recorded, it may have started on any day up to the last egg.
 - A pair's own timing replaces its species' as the likely window once three of its eggs have incubations known to within a day, as they are if the sitting is recorded and `unhatched` is entered the day before a find. After one egg hatches, its nestmates are expected to take as long, give or take a day. If it kept to its species' timing, they're held to that too, or to the pair's if it kept to both.
