@@ -125,6 +125,7 @@ pub fn check(diary: Diary, entry: Entry) {
     :band(_, _, _) => {}
     :species(_, _) | :limit(_) | :egg(_, _) | :sitting(_, _) | :unhatched(_, _) => {}
     :hatch(_, _) | :found(_, _) | :loss(_, _) | :close(_, _) | :visit(_, _) => {}
+    :reband(_, _, _) => {}  // Its date is only for the log.
   }
 }
 

@@ -94,6 +94,7 @@ pub spec fn Diary.shows(self, entry: Entry) -> Bool {
     :band(id, band, _) => band_on(@nests, id) == band
     :close(number, day) => @nests.get(number) is some(nest) and nest.closed == day
     :visit(number, visit) => @nests.get(number) is some(nest) and nest.visited.has(visit.day)
+    :reband(from, _, _) => @family.replaced.has(from)
     :limit(_) | :update(_, _) | :unhatched(_, _) => true
   }
 }
@@ -214,6 +215,7 @@ pub fn Diary.apply(edit self, entry: Entry) {
     :band(id, band, day) => @band_chick(id, band, day)
     :close(number, day) => @change_nest(number, nest => nest.close(day))
     :visit(number, visit) => @visit_nest(number, visit)
+    :reband(from, to, _) => @reband(from, to)
   }
 }
 
@@ -223,6 +225,18 @@ fn Diary.update_bird(edit self, band: Band, news: Facts) {
   }
 
   @family.update(band, news)
+}
+
+fn Diary.reband(edit self, from: Band, to: Band) {
+  @family.reband(from, to)
+  for number, edit nest in @nests {
+    if nest.pair.has(from) {
+      @nests_by_pair.swap_remove(nest.pair)
+      @nests_by_pair.get_or_insert(nest.pair.rebanded(from, to), []).push(number)
+    }
+
+    nest.reband(from, to)
+  }
 }
 
 fn Diary.change_nest<E>(edit self, number: Number, change: fn(edit Nest) fails E) {

@@ -32,6 +32,7 @@ pub type Entry =
   | close(Number, Day)
   | found(EggId, Span)  // from when the egg was first due until its chick was found
   | visit(Number, Visit)
+  | reband(Band, Band, Day)  // the old band, and then the new one
 
 // The latest day on which the entry says that something happened.
 pub fn Entry.last_day(self) -> Day? {
@@ -42,13 +43,14 @@ pub fn Entry.last_day(self) -> Day? {
     :loss(_, loss) => loss.day
     :visit(_, visit) => visit.day
     :gone(_, day) | :sitting(_, day) | :unhatched(_, day) | :close(_, day) => day
-    :nest(_, _, day) | :band(_, _, day) => day
+    :nest(_, _, day) | :band(_, _, day) | :reband(_, _, day) => day
   }
 }
 
 pub fn Entry.nest_number(self) -> Number? {
   match self {
-    :species(_, _) | :limit(_) | :bird(_, _, _) | :update(_, _) | :gone(_, _) => none
+    :species(_, _) | :limit(_) => none
+    :bird(_, _, _) | :update(_, _) | :gone(_, _) | :reband(_, _, _) => none
     :nest(number, _, _) | :sitting(number, _) | :unhatched(number, _) | :close(number, _) => number
     :visit(number, _) => number
     :egg(id, _) | :hatch(id, _) | :found(id, _) | :loss(id, _) | :band(id, _, _) => id.nest

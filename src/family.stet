@@ -14,7 +14,10 @@ pub data Facts {
 
 pub data Bird { species: SpeciesName, facts: Facts, gone: Day? = none }
 
-pub type Family { pub readonly birds: Map<Band, Bird> = Map() }
+pub type Family {
+  pub readonly birds: Map<Band, Bird> = Map(),
+  pub readonly replaced: Map<Band, Band> = Map(),  // each old band, and what its bird wears now
+}
   // A band stays with its bird for good, even once the bird has gone.
   claim every method {
     every band, was in old @birds { @birds.get(band) is some(now) and now.species == was.species }
@@ -23,6 +26,7 @@ pub type Family { pub readonly birds: Map<Band, Bird> = Map() }
 pub type FamilyError =
   | no_such_bird(Band)
   | band_taken(Band)
+  | band_replaced(Band, worn_now: Band)
   | wrong_sex(Band, Sex)
   | wrong_species(Band, SpeciesName)
   | has_bred(Band)
@@ -34,6 +38,7 @@ pub FamilyError is Shown {
     match self {
       :no_such_bird(band) => "no bird wears band {band}"
       :band_taken(band) => "band {band} already belongs to a bird"
+      :band_replaced(band, now) => "band {band} was replaced by {now}, and can't be used again"
       :wrong_sex(band, needed) => "{band} isn't recorded as a {needed.name}"
       :wrong_species(band, needed) => "{band} isn't a {needed}"
       :has_bred(band) => "{band} is recorded as a parent, so its sex can't change"
@@ -75,12 +80,17 @@ fn Family.check_parents(self, facts: Facts, species: SpeciesName) {
   if facts.mother is some(mother) { @check_parent(mother, :female, species) }
 }
 
+fn Family.check_unused(self, band: Band) {
+  if @birds.has(band) { fail FamilyError.band_taken(band) }
+  if @replaced.get(band) is some(now) { fail FamilyError.band_replaced(band, now) }
+}
+
 pub fn Family.add(edit self, band: Band, species: SpeciesName, facts: Facts) {
   claim if (old @birds).has(band) { fails }
   claim if succeeds { @birds.get(band) == Bird { species, facts } }
   claim if fails { identical(self, old self) }
 
-  if @birds.has(band) { fail FamilyError.band_taken(band) }
+  @check_unused(band)
   @check_parents(facts, species)
   @birds[band] = Bird { species, facts }
 }
@@ -110,6 +120,27 @@ pub fn Family.mark_gone(edit self, band: Band, day: Day) {
   edit bird = @birds.get(band) else fail FamilyError.no_such_bird(band)
   if bird.gone is some(since) { fail FamilyError.gone(band, since) }
   bird.gone = day
+}
+
+pub fn Family.reband(edit self, from: Band, to: Band) {
+  bird = @bird(from)
+  if bird.gone is some(since) { fail FamilyError.gone(from, since) }
+  @check_unused(to)
+
+  // The removal moves the last entry into the gap, so the bird keeps its place in the reports.
+  @birds[to] = bird
+  @birds.swap_remove(from)
+
+  for _, edit child in @birds {
+    if child.facts.father == from { child.facts.father = to }
+    if child.facts.mother == from { child.facts.mother = to }
+  }
+
+  for _, edit worn in @replaced {
+    if worn == from { worn = to }
+  }
+
+  @replaced[from] = to
 }
 
 fn Family.with_ancestors(self, take bands: List<Band>) -> Set<Band> {

@@ -90,6 +90,13 @@ test "a visit is saved as its date and counts" {
   expect json.encode(journal) == saved
 }
 
+test "a reband is saved as its old band, its new one and its date" {
+  saved = `{"lines":[{"entry":{"reband":["M","N","1970-01-03"]},"is_undone":false}]}`
+  journal = json.decode_saved<Journal>(saved)
+  expect journal.lines[0].entry == :reband(band("M"), band("N"), day(2))
+  expect json.encode(journal) == saved
+}
+
 // With so few nests and eggs, random steps often name the same one.
 type Few = Int where 1 <= it <= 2
 type Step = hatch(Few, Few) | find(Few, Few) | lose(Few, Few) | look(Few) | undo(Back)

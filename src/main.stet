@@ -31,6 +31,7 @@ fn Session.run(self, command: Command) -> Text {
     :species(name, given) => @record(_ => :species(name, given.timings()), may_start: true)
     :bird(band, species, given) => @record(_ => :bird(band, species, given.facts()))
     :update(band, given) => @record(_ => :update(band, given.facts()))
+    :reband(from, to, given) => @record(_ => :reband(from, to, given.on else @today))
     :gone(band, given) => @record(_ => :gone(band, given.on else @today))
     :nest(father, mother, given) => @record(
       diary => :nest(next_number(diary.nests), Pair { father, mother }, given.on else @today)

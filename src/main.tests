@@ -909,6 +909,173 @@ test "every line of a tree ends in unknown" with scenarios {
   })
 }
 
+// Starts with eight entries, in which JV-1 and JV-2 have raised JV-3.
+fn with_raised_chick(scene: fn()) {
+  with_empty_folder(() => {
+    enter([add_species, "bird JV-1 shama --sex male", "bird JV-2 shama --sex female"])
+    enter(["nest JV-1 JV-2 --on 2026-10-20", "egg 1 --on 2026-10-22", "hatch 1 1 --on 2026-10-31"])
+    enter(["band 1 1 JV-3 --on 2026-11-06", "close 1 --on 2026-11-20"])
+    scene()
+  })
+}
+
+test "a rebanded bird keeps its rest, its chick and its pair's timing" with scenarios {
+  with_raised_chick(() => {
+    expect output_of("reband jv-1 'jv 9' --on 2026-12-05")
+      == "Entry 9: JV-1 rebanded JV-9 on 2026-12-05\n"
+    expect output_of("pairs --on 2026-12-04") == """
+      Pairs for 2026-12-04, with a relatedness limit of 12.5%
+
+      shama, recommended:
+        none
+
+      shama, left out:
+        JV-9: resting, ready on 2026-12-20
+        JV-2: resting, ready on 2026-12-20
+        JV-3: young, adult on 2027-08-27
+
+      """
+
+    expect output_of("tree JV-3") == """
+      JV-3 (shama)
+        father: JV-9
+          father: unknown
+          mother: unknown
+        mother: JV-2
+          father: unknown
+          mother: unknown
+
+      """
+
+    expect_refused("nest JV-1 JV-2 --on 2026-12-21", "no bird wears band JV-1")
+    expect output_of("nest JV-9 JV-2 --on 2026-12-21") == """
+      Entry 10: nest 2 opened for JV-9 x JV-2 on 2026-12-21
+      Nest 2: shama JV-9 x JV-2, open since 2026-12-21
+        0 laid: 0 incubating, 0 failed, 0 hatched
+      Relatedness of JV-9 and JV-2: unknown (no link on record)
+      Ancestry: a parent is unknown
+
+      """
+
+    expect output_of("visit 2 --eggs 1 --on 2026-12-22") == """
+      Entry 11: nest 2 visited on 2026-12-22: eggs 1, chicks 0
+      Nest 2: shama JV-9 x JV-2, open since 2026-12-21
+        1 laid: 1 incubating, 0 failed, 0 hatched
+        egg 1: laid 2026-12-21..2026-12-22, incubating, due 2027-01-01..2027-01-06 (possible 2026-12-30..2027-01-06)
+        Expecting 11-15 days of incubation, from the species' timing.
+      Visit again by 2027-01-01.
+
+      """
+
+    expect_needed_by(9, 10)
+    expect output_of("log") == """
+      1. shama hatches in 11-15 days, is banded at 5-7, rests for 30 and is adult at 300
+      2. shama JV-1 added, male
+      3. shama JV-2 added, female
+      4. nest 1 opened for JV-1 x JV-2 on 2026-10-20
+      5. nest 1: egg 1 laid on 2026-10-22
+      6. nest 1: egg 1 hatched on 2026-10-31
+      7. nest 1: chick 1 banded JV-3 on 2026-11-06
+      8. nest 1 closed on 2026-11-20
+      9. JV-1 rebanded JV-9 on 2026-12-05
+      10. nest 2 opened for JV-9 x JV-2 on 2026-12-21
+      11. nest 2 visited on 2026-12-22: eggs 1, chicks 0
+
+      """
+  })
+}
+
+test "a reband needs a bird that's here, and a band that none has worn" with scenarios {
+  with_raised_chick(() => {
+    enter(["gone JV-3 --on 2027-01-10"])
+    expect_refused("reband JV-8 JV-9", "no bird wears band JV-8")
+    expect_refused("reband JV-3 JV-9 --on 2027-01-01", "JV-3 has been gone since 2027-01-10")
+    expect_refused("reband JV-1 JV-9 --on 2027-01-21", "2027-01-21 is in the future")
+    for taken in 1..=3 {
+      expect_refused("reband JV-1 'jv {taken}'", "band JV-{taken} already belongs to a bird")
+    }
+  })
+}
+
+test "a reband is of today unless it says otherwise, and no date is too early" with scenarios {
+  with_raised_chick(() => {
+    expect output_of("reband JV-3 A") == "Entry 9: JV-3 rebanded A on 2027-01-20\n"
+    expect output_of("reband A B --on 1999-01-01") == "Entry 10: A rebanded B on 1999-01-01\n"
+    expect output_of("--help").contains("reband OLD NEW")
+  })
+}
+
+test "a replaced band names no bird, and is never used again" with scenarios {
+  with_pair(() => {
+    lay_three_eggs()
+    enter(["hatch 1 1 --on 2027-01-15", "reband M N", "reband N O"])
+    for was in ["M", "N"] {
+      for command in [
+        "update {was} --sex male",
+        "update F --father {was}",
+        "bird A shama --father {was}",
+        "gone {was}",
+        "nest {was} F",
+        "reband {was} P",
+        "tree {was}",
+        "related F {was}",
+        "pairs --bird {was}",
+      ] {
+        expect_refused(command, "no bird wears band {was}")
+      }
+
+      for command in ["bird {was} shama", "band 1 1 {was}", "reband F {was}", "reband O {was}"] {
+        expect_refused(command, "band {was} was replaced by O, and can't be used again")
+      }
+    }
+  })
+}
+
+test "a nesting hen and her chick go by their new bands, even on an earlier day" with scenarios {
+  with_pair(() => {
+    lay_three_eggs()
+    enter(["hatch 1 1 --on 2027-01-15", "band 1 1 C", "reband F G", "reband C D"])
+    expect output_of("today --on 2027-01-16").contains("nest 1 (M x G), egg 2")
+    expect output_of("nests 1").contains("hatched 2027-01-15, banded D\n")
+    expect_refused("loss 1 1", "that chick is already in the family tree, as D")
+    expect_refused("update G --sex male", "G is recorded as a parent, so its sex can't change")
+    expect_refused(
+      "gone G --on 2026-12-31",
+      "G can't be gone (2026-12-31) before its nest 1 was opened (2027-01-01)",
+    )
+  })
+}
+
+test "undoing a reband gives the old band back, and frees the new one" with scenarios {
+  with_pair(() => {
+    lay_three_eggs()
+    enter(["update M --hatched 2020-01-01", "reband M N", "hatch 1 1", "band 1 1 C"])
+    expect output_of("undo 9") == "Undid entry 9: M updated, hatched on 2020-01-01\n"
+    expect output_of("undo 10") == "Undid entry 10: M rebanded N on 2027-01-20\n"
+    expect output_of("tree C").contains("father: M\n")
+    expect_refused("tree N", "no bird wears band N")
+    enter(["reband C N"])
+    expect_needed_by(12, 13)
+  })
+}
+
+test "a reband isn't undone while a later entry names its new band" with scenarios {
+  later = each(
+    "update N",
+    "update F --father N",
+    "bird A shama --father N",
+    "gone N",
+    "nest N F",
+    "reband N O",
+  )
+
+  with_pair(() => {
+    enter(["reband M N", later])
+    expect_needed_by(4, 5)
+    enter(["undo 5", "undo 4", "tree M"])
+  })
+}
+
 // Each of these is accepted on some diaries, and refused on others.
 table Attempt  | arguments: Str {
   buy          | "bird A shama --sex male --father M"
@@ -923,6 +1090,7 @@ table Attempt  | arguments: Str {
   band         | "band 1 1 A"
   close        | "close 1"
   visit        | "visit 1 --eggs 1 --chicks 1 --on 2027-01-15"
+  reband       | "reband A B"
 }
 
 type Step = attempt(Attempt) | undo(entries_back: EntriesBack)
@@ -992,6 +1160,7 @@ test "where there's no diary, only the species command starts one, and it says s
 table Concurrent | arguments: Str {
   add_male       | "bird A shama --sex male"
   add_female     | "bird A shama --sex female --mother F"
+  reband         | "reband F A"
   undo           | "undo 3"
   read           | "log"
 }
@@ -1004,6 +1173,6 @@ test "two commands at once act as if one ran after the other" (
 }
 
 test "whatever fails, the diary is the old one or the new one" with scenarios {
-  command = each("bird A shama", "undo 3")
+  command = each("bird A shama", "reband M A", "undo 3")
   with_pair(() => check_all_or_nothing(command, reads: ["log"]))
 }

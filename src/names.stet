@@ -20,6 +20,11 @@ pub Band is FromText {
   }
 }
 
+// The band that this one's bird wears once `from` has been replaced by `to`.
+pub fn Band.rebanded(self, from: Band, to: Band) -> Band {
+  if self == from { to } else { self }
+}
+
 // In lower case, with hyphens between its words.
 pub type SpeciesName { words: Text }
 

@@ -19,6 +19,10 @@ pub fn Pair.has(self, band: Band) -> Bool { @father == band or @mother == band }
 
 pub fn Pair.name(self) -> Text { "{@father} x {@mother}" }
 
+pub fn Pair.rebanded(self, from: Band, to: Band) -> Pair {
+  Pair { father: @father.rebanded(from, to), mother: @mother.rebanded(from, to) }
+}
+
 pub data Egg { laid: Span, fate: Fate }
 
 pub type Fate = incubating(last_seen: Day) | failed(Loss) | hatched(Chick)
@@ -324,6 +328,16 @@ pub fn Nest.band(edit self, number: Number, band: Band, day: Day) {
   chick = Chick { ..@unbanded_chick(number, day), state: :banded(band) }
   @eggs[number] = Egg { ..@egg(number), fate: :hatched(chick) }
   @note(day)
+}
+
+// The bird may be one of the pair, or a chick that was banded here.
+pub fn Nest.reband(edit self, from: Band, to: Band) {
+  if @pair.has(from) { @pair = @pair.rebanded(from, to) }
+  for _, edit egg in @eggs {
+    if edit egg.fate is :hatched(chick) and chick.state is :banded(worn) and worn == from {
+      chick.state = :banded(to)
+    }
+  }
 }
 
 // Fails unless the egg's chick is alive, has no band, and may have hatched by this day.

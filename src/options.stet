@@ -19,6 +19,7 @@ pub type Command =
   | species(name: SpeciesName, SpeciesOptions)  // add a species, or replace its timings
   | bird(band: Band, species: SpeciesName, BirdOptions)  // add a bought bird, or an ancestor
   | update(band: Band, BirdOptions)  // add or correct a bird's sex, age or parents
+  | reband(old: Band, new: Band, OnDay)  // replace a bird's band; it keeps its history
   | gone(band: Band, OnDay)  // a bird died, was sold or was never yours
   | nest(father: Band, mother: Band, OnDay)  // open a nest for a pair
   | visit(nest: Number, VisitOptions)  // you counted a nest's eggs and chicks

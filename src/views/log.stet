@@ -33,6 +33,7 @@ pub fn describe(entry: Entry) -> Text {
     :band(id, band, day) => "nest {id.nest}: chick {id.egg} banded {band} on {day}"
     :close(number, day) => "nest {number} closed on {day}"
     :visit(number, visit) => "nest {number} visited on {visit.day}: {counts(visit)}"
+    :reband(from, to, day) => "{from} rebanded {to} on {day}"
   }
 }
 
