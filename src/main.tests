@@ -1076,6 +1076,125 @@ test "a reband isn't undone while a later entry names its new band" with scenari
   })
 }
 
+// These are all as long as their replacements, so that tables are laid out alike.
+const first_bands: List<Str> = ["COCK", "HEN1", "HEN2", "SON1", "SON2"]
+
+// A cock with two hens, one of them early, and then a son who's paired with his mother.
+const two_generations: List<Str> = [
+  "nest COCK HEN1 --on 2025-01-01",
+  "visit 1 --eggs 3 --on 2025-01-01",
+  "nest COCK HEN2 --on 2025-01-02",
+  "visit 2 --eggs 2 --on 2025-01-02",
+  "hatch 1 1 --on 2025-01-10",
+  "hatch 1 2 --on 2025-01-10",
+  "hatch 1 3 --on 2025-01-11",
+  "visit 2 --chicks 2 --on 2025-01-11",  // This is refused, since only the other pair is early.
+  "band 1 1 SON1 --on 2025-01-16",
+  "band 1 2 SON2 --on 2025-01-16",
+  "update SON1 --sex male",
+  "update SON2 --sex male",
+  "update COCK --father SON1",  // This is refused too.
+  "close 1 --on 2025-02-01",
+  "nest COCK HEN1 --on 2025-03-01",
+  "visit 3 --eggs 2 --on 2025-03-01",
+  "visit 3 --eggs 1 --chicks 1 --on 2025-03-10",
+  "loss 3 2 --on 2025-03-20",
+  "close 3 --on 2025-04-01",
+  "nest SON1 HEN1 --on 2026-01-01",
+  "egg 4 --on 2026-01-02",
+]
+
+const reports: List<Str> = [
+  "birds",
+  "nests",
+  "nests 1",
+  "nests 3",
+  "today --on 2025-03-10",
+  "tree SON2",
+  "related SON1 HEN1",
+  "pairs --on 2025-04-02",
+  "pairs --on 2026-01-01",
+]
+
+type Who = Int where 0 <= it <= 4
+type Rebanding = reband(Who) | undo(Who)
+
+// The entry that gave a bird this band, and the first one after it that names the band.
+data Fitted { who: Who, band: Text, entry: Int, named_by: Int? = none }
+
+fn with_current_bands(take text: Text, fitted: [Fitted]) -> Text {
+  for latest in reverse fitted { text = text.replace(first_bands[latest.who], latest.band) }
+  text
+}
+
+fn last_entry() -> Int { output_of("log").lines().size }
+
+fn Rebanding.enter(self, edit fitted: List<Fitted>, new_band: Str) {
+  match self {
+    :reband(who) => {
+      worn = with_current_bands(first_bands[who], fitted)
+      if not output_of("birds --diary plain.json").contains(first_bands[who]) { return }
+      enter(["reband {worn} {new_band}"])
+      fitted.push(Fitted { who, band: new_band, entry: last_entry() })
+    }
+    :undo(who) => {
+      at = fitted.find_last_where(one => one.who == who) else return
+      if fitted[at].named_by is some(later) {
+        expect_needed_by(fitted[at].entry, later)
+      } else {
+        enter(["undo {fitted.remove(at).entry}"])
+      }
+    }
+  }
+}
+
+// Also runs the command on a diary that has no rebands. Returns whether it was accepted.
+fn expect_as_if_never_rebanded(command: Str, fitted: [Fitted]) -> Bool {
+  plain = run_command("{command} --diary plain.json")
+  ended = run_command(with_current_bands(command, fitted))
+  expect ended.exit_code == plain.exit_code
+  expect ended.stderr == with_current_bands(plain.stderr, fitted)
+  expect unnumbered(ended.stdout) == with_current_bands(unnumbered(plain.stdout), fitted)
+  ended.exit_code == 0
+}
+
+fn unnumbered(output: Str) -> Str {
+  if not output.starts_with("Entry ") { return output }
+  output.cut(':').1 else panic("a colon follows an entry's number")
+}
+
+test "whenever bands are replaced or given back, nothing else changes in what's printed" (
+  rebandings: [Rebanding; 21],
+) with scenarios {
+  with_empty_folder(() => {
+    for command in [
+      add_species,
+      "bird COCK shama --sex male",
+      "bird HEN1 shama --sex female",
+      "bird HEN2 shama --sex female",
+    ] {
+      enter([command, "{command} --diary plain.json"])
+    }
+
+    var fitted = List<Fitted>(), refused = 0
+    for at, command in two_generations {
+      rebandings[at].enter(edit fitted, "N-{99 - at}")
+      if expect_as_if_never_rebanded(command, fitted) {
+        typed = with_current_bands(command, fitted)
+        for edit one in fitted {
+          if typed.contains(one.band) and one.named_by is none { one.named_by = last_entry() }
+        }
+      } else {
+        refused += 1
+      }
+
+      for report in reports { _ = expect_as_if_never_rebanded(report, fitted) }
+    }
+
+    expect refused == 2
+  })
+}
+
 // Each of these is accepted on some diaries, and refused on others.
 table Attempt  | arguments: Str {
   buy          | "bird A shama --sex male --father M"
