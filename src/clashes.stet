@@ -1,6 +1,6 @@
 // Dates of birds and their nests that can't both be true.
 import ./days { Day, Span }
-import ./diary { Diary }
+import ./diary { Diary, is_rebanded }
 import ./entries { Entry }
 import ./family { Facts }
 import ./names { Band }
@@ -63,6 +63,34 @@ spec fn Opened.is_for(self, bird: Band, diary: Diary) -> Bool {
   diary.nests.get(@nest) is some(nest)
     and nest.opened == @day
     and (nest.pair.father == bird or nest.pair.mother == bird)
+}
+
+pub spec fn Clash.rebanded(self, from: Band, to: Band) -> Clash {
+  match self {
+    :as_old_as_parent(child, parent) =>
+      :as_old_as_parent(child.rebanded(from, to), parent.rebanded(from, to))
+    :nest_before_hatching(opened, hatched) =>
+      :nest_before_hatching(opened, hatched.rebanded(from, to))
+    :gone_before_hatching(gone, hatched) =>
+      :gone_before_hatching(gone.rebanded(from, to), hatched.rebanded(from, to))
+    :gone_before_nest(gone, opened) => :gone_before_nest(gone.rebanded(from, to), opened)
+  }
+}
+
+spec fn Hatched.rebanded(self, from: Band, to: Band) -> Hatched {
+  Hatched { ..self, bird: @bird.rebanded(from, to) }
+}
+
+spec fn Gone.rebanded(self, from: Band, to: Band) -> Gone {
+  Gone { ..self, bird: @bird.rebanded(from, to) }
+}
+
+// Any clash that's there after a reband was there before it, under the old band.
+pub proof fn rebanding_adds_none(before: Diary, after: Diary, from: Band, to: Band) {
+  require is_rebanded(before, after, from, to)
+  claim every clash: Clash {
+    if clash.is_in(after) { clash.rebanded(to, from).is_in(before) }
+  }
 }
 
 // Whether the entry itself gives one of the two dates, or names the parent.

@@ -4,7 +4,8 @@ import ./entries { EggId, Entry, Limit, Timings }
 import ./family { Facts, Family, FamilyError }
 import ./names { Band, SpeciesName }
 import ./nests {
-  Chick, Egg, Fate, Nest, NestError, Number, Pair, Visit, keeps_eggs, lost_or_seen, same_or_found,
+  Chick, Egg, Fate, Nest, NestError, Number, Pair, Visit, keeps_eggs, lost_or_seen,
+  only_band_differs, same_or_found,
 }
 import ./windows { FoundEarly }
 
@@ -22,6 +23,11 @@ pub type Diary {
   // Each nest is listed under its pair.
   claim every number, nest in @nests {
     @nests_by_pair.get(nest.pair) is some(listed) and listed.has(number)
+  }
+
+  // A nest's pair go by the bands that they wear.
+  claim every _, nest in @nests {
+    @family.birds.has(nest.pair.father) and @family.birds.has(nest.pair.mother)
   }
 
   // Every banded chick is in the family tree.
@@ -79,10 +85,13 @@ spec fn is_truthful(
 pub spec fn Diary.shows(self, entry: Entry) -> Bool {
   match entry {
     :species(name, _) => @species.has(name)
-    :bird(band, species, _) => @family.birds.get(band) is some(bird) and bird.species == species
-    :gone(band, day) => @family.birds.get(band) is some(bird) and bird.gone == day
-    :nest(number, pair, day) =>
-      @nests.get(number) is some(nest) and nest.pair == pair and nest.opened == day
+    :bird(band, species, _) =>
+      @family.birds.get(@family.band_now(band)) is some(bird) and bird.species == species
+    :gone(band, day) => @family.birds.get(@family.band_now(band)) is some(bird) and bird.gone == day
+    :nest(number, pair, day) => @nests.get(number) is some(nest)
+      and nest.pair.father == @family.band_now(pair.father)
+      and nest.pair.mother == @family.band_now(pair.mother)
+      and nest.opened == day
     :egg(id, laid) => egg_at(@nests, id) is some(egg) and egg.laid == laid
     :sitting(number, day) => @nests.get(number) is some(nest) and nest.sitting_since == day
     :hatch(id, days) | :found(id, days) => egg_at(@nests, id)
@@ -91,10 +100,10 @@ pub spec fn Diary.shows(self, entry: Entry) -> Bool {
     :loss(id, loss) => egg_at(@nests, id) is some(egg)
       and egg.fate is :failed(noted) | :hatched(Chick { state: :lost(noted), .. })
       and noted == loss
-    :band(id, band, _) => band_on(@nests, id) == band
+    :band(id, band, _) => band_on(@nests, id) == @family.band_now(band)
     :close(number, day) => @nests.get(number) is some(nest) and nest.closed == day
     :visit(number, visit) => @nests.get(number) is some(nest) and nest.visited.has(visit.day)
-    :reband(from, _, _) => @family.replaced.has(from)
+    :reband(from, to, _) => @family.replaced.get(from) == @family.band_now(to)
     :limit(_) | :update(_, _) | :unhatched(_, _) => true
   }
 }
@@ -128,7 +137,26 @@ pub fn Diary.timings(self, name: SpeciesName) -> Timings {
 
 pub fn Diary.apply(edit self, entry: Entry) {
   // No entry loses a nest or any of its eggs.
-  claim every kept, was in old @nests { @nests.get(kept) is some(now) and keeps_eggs(was, now) }
+  claim every kept, was in old @nests {
+    @nests.get(kept) is some(now)
+      and if succeeds and entry is :reband(was_worn, new, _) {
+        only_band_differs(was, now, was_worn, new)
+      } else {
+        keeps_eggs(was, now)
+      }
+  }
+
+  // A reband changes nothing but the band, and no other entry replaces one.
+  claim if succeeds and entry is :reband(was_worn, new, _) {
+    is_rebanded(old self, self, was_worn, new)
+  } else {
+    identical(@family.replaced, old @family.replaced)
+  }
+
+  // No entry is accepted that names a band that was replaced.
+  claim every retired, _ in old @family.replaced {
+    if entry.names(retired) { fails }
+  }
 
   // An accepted entry takes effect, and no later one takes that away.
   claim if succeeds { @shows(entry) }
@@ -151,7 +179,8 @@ pub fn Diary.apply(edit self, entry: Entry) {
 
   claim every any_band: Band {
     if facts_of(@family, any_band) != facts_of(old @family, any_band) {
-      entry is :bird(named, _, _) | :band(_, named, _) | :update(named, _) and named == any_band
+      (entry is :bird(named, _, _) | :band(_, named, _) | :update(named, _) and named == any_band)
+        or (succeeds and entry is :reband(_, _, _))
     }
   }
 
@@ -227,9 +256,44 @@ fn Diary.update_bird(edit self, band: Band, news: Facts) {
   @family.update(band, news)
 }
 
+// Whether the diaries have the same birds and nests, but that one band has replaced another.
+pub spec fn is_rebanded(before: Diary, after: Diary, from: Band, to: Band) -> Bool {
+  before.family.birds.has(from)
+    and not before.family.birds.has(to)
+    and after.family.birds.has(to)
+    and not after.family.birds.has(from)
+    and (every band, was in before.family.birds {
+      after.family.birds.get(band.rebanded(from, to)) == was.rebanded(from, to)
+    })
+    and (every band, _ in after.family.birds { before.family.birds.has(band.rebanded(to, from)) })
+    and (every number, was in before.nests {
+      after.nests.get(number) is some(now) and only_band_differs(was, now, from, to)
+    })
+    and every number, _ in after.nests { before.nests.has(number) }
+}
+
 fn Diary.reband(edit self, from: Band, to: Band) {
+  claim if succeeds { is_rebanded(old self, self, from, to) } else { identical(self, old self) }
+  claim every earlier: Entry {
+    if (old self).shows(earlier) { @shows(earlier) }
+  }
+
   @family.reband(from, to)
   for number, edit nest in @nests {
+    invariant every kept, _ in @nests { (old @nests).has(kept) }
+    invariant every kept, was in old @nests {
+      @nests.get(kept) is some(now)
+        and if _rest.has(kept) {
+          identical(now, was)
+        } else {
+          only_band_differs(was, now, from, to)
+        }
+    }
+
+    invariant every kept, now in @nests {
+      now.pair.has(from) or (@nests_by_pair.get(now.pair) is some(listed) and listed.has(kept))
+    }
+
     if nest.pair.has(from) {
       @nests_by_pair.swap_remove(nest.pair)
       @nests_by_pair.get_or_insert(nest.pair.rebanded(from, to), []).push(number)

@@ -34,6 +34,17 @@ pub type Entry =
   | visit(Number, Visit)
   | reband(Band, Band, Day)  // the old band, and then the new one
 
+pub spec fn Entry.names(self, band: Band) -> Bool {
+  match self {
+    :bird(named, _, facts) | :update(named, facts) =>
+      named == band or facts.father == band or facts.mother == band
+    :gone(named, _) | :band(_, named, _) => named == band
+    :nest(_, pair, _) => pair.father == band or pair.mother == band
+    :reband(from, to, _) => from == band or to == band
+    else => false
+  }
+}
+
 // The latest day on which the entry says that something happened.
 pub fn Entry.last_day(self) -> Day? {
   match self {

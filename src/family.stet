@@ -18,10 +18,31 @@ pub type Family {
   pub readonly birds: Map<Band, Bird> = Map(),
   pub readonly replaced: Map<Band, Band> = Map(),  // each old band, and what its bird wears now
 }
-  // A band stays with its bird for good, even once the bird has gone.
-  claim every method {
+  // A band stays with its bird until it's replaced, even once the bird has gone.
+  claim every method except [reband] {
     every band, was in old @birds { @birds.get(band) is some(now) and now.species == was.species }
   }
+
+  // No bird ever wears a band that was replaced.
+  claim every retired, worn in @replaced { not @birds.has(retired) and @birds.has(worn) }
+  claim every method {
+    every retired, _ in old @replaced { @replaced.has(retired) }
+  }
+
+  // A parent goes by the band that it wears.
+  claim every _, bird in @birds {
+    (bird.facts.father is not some(father) or @birds.has(father))
+      and (bird.facts.mother is not some(mother) or @birds.has(mother))
+  }
+
+// What the bird that was given this band wears now.
+pub spec fn Family.band_now(self, band: Band) -> Band { @replaced.get(band) else band }
+
+pub spec fn Bird.rebanded(self, from: Band, to: Band) -> Bird {
+  father = if @facts.father == from { some(to) } else { @facts.father }
+  mother = if @facts.mother == from { some(to) } else { @facts.mother }
+  Bird { ..self, facts: Facts { ..@facts, father, mother } }
+}
 
 pub type FamilyError =
   | no_such_bird(Band)
@@ -86,7 +107,7 @@ fn Family.check_unused(self, band: Band) {
 }
 
 pub fn Family.add(edit self, band: Band, species: SpeciesName, facts: Facts) {
-  claim if (old @birds).has(band) { fails }
+  claim if (old @birds).has(band) or (old @replaced).has(band) { fails }
   claim if succeeds { @birds.get(band) == Bird { species, facts } }
   claim if fails { identical(self, old self) }
 
@@ -123,6 +144,31 @@ pub fn Family.mark_gone(edit self, band: Band, day: Day) {
 }
 
 pub fn Family.reband(edit self, from: Band, to: Band) {
+  // It takes just a bird that hasn't gone, and a band that none has worn.
+  claim succeeds
+    == ((old @birds).get(from) is some(wearer)
+      and wearer.gone is none
+      and not (old @birds).has(to)
+      and not (old @replaced).has(to))
+  claim if fails { identical(self, old self) }
+
+  // The tree has the same birds and facts, but for that band.
+  claim if succeeds {
+    every band, was in old @birds {
+      @birds.get(band.rebanded(from, to)) == was.rebanded(from, to)
+    }
+  }
+
+  claim if succeeds {
+    every band, _ in @birds { band != from and (old @birds).has(band.rebanded(to, from)) }
+  }
+
+  claim if succeeds {
+    every band: Band {
+      @band_now(band) == (old self).band_now(band).rebanded(from, to)
+    }
+  }
+
   bird = @bird(from)
   if bird.gone is some(since) { fail FamilyError.gone(from, since) }
   @check_unused(to)
@@ -131,7 +177,13 @@ pub fn Family.reband(edit self, from: Band, to: Band) {
   @birds[to] = bird
   @birds.swap_remove(from)
 
+  spec moved = @birds
   for _, edit child in @birds {
+    invariant every band, _ in @birds { moved.has(band) }
+    invariant every band, was in moved {
+      @birds.get(band) == if _rest.has(band) { was } else { was.rebanded(from, to) }
+    }
+
     if child.facts.father == from { child.facts.father = to }
     if child.facts.mother == from { child.facts.mother = to }
   }

@@ -81,14 +81,19 @@ pub fn Journal.add<E>(edit self, today: Day, write: pure fn(Diary) -> Entry fail
   // Only a banding can add a clash of dates, and no entry repeats one that's there already.
   claim every clash: Clash {
     if succeeds and result.entry is not :band(_, _, _) and clash.is_in(result.diary) {
-      clash.is_in((old self).replay()) and not clash.is_from(result.entry)
+      known = if result.entry is :reband(from, to, _) { clash.rebanded(to, from) } else { clash }
+      known.is_in((old self).replay()) and not clash.is_from(result.entry)
     }
   }
 
   var diary = @replay()
   entry = write(diary)
   if entry.last_day() is some(day) and day > today { fail JournalError.in_future(day) }
+  spec before = diary
   diary.apply(entry)
+  if entry is :reband(from, to, _) {
+    proof clashes.rebanding_adds_none(before, diary, from, to)
+  }
 
   // This isn't a rule of Diary.apply, since a saved diary with a clash still has to open.
   clashes.check(diary, entry)

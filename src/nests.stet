@@ -83,7 +83,7 @@ pub type Nest {
   }
 
   // No egg disappears, and none has two endings.
-  claim every method { keeps_eggs(old self, self) }
+  claim every method except [reband] { keeps_eggs(old self, self) }
 
 pub spec fn keeps_eggs(before: Nest, after: Nest) -> Bool {
   every number, was in before.eggs {
@@ -97,6 +97,29 @@ spec fn can_become(was: Fate, now: Fate) -> Bool {
     :hatched(chick) if chick.state is :unbanded => now is :hatched(later)
       and later == Chick { ..chick, state: later.state }
     else => now == was
+  }
+}
+
+// Whether the nests are the same, but that one band has replaced another.
+pub spec fn only_band_differs(before: Nest, after: Nest, from: Band, to: Band) -> Bool {
+  after.pair.father == before.pair.father.rebanded(from, to)
+    and after.pair.mother == before.pair.mother.rebanded(from, to)
+    and after.species == before.species
+    and after.opened == before.opened
+    and after.sitting_since == before.sitting_since
+    and after.closed == before.closed
+    and after.visited == before.visited
+    and after.latest_record == before.latest_record
+    and every number: Number {
+      after.eggs.get(number) == before.eggs.get(number).map(egg => egg.rebanded(from, to))
+    }
+}
+
+spec fn Egg.rebanded(self, from: Band, to: Band) -> Egg {
+  if @fate is :hatched(chick) and chick.state == :banded(from) {
+    Egg { ..self, fate: :hatched(Chick { ..chick, state: :banded(to) }) }
+  } else {
+    self
   }
 }
 
@@ -332,6 +355,8 @@ pub fn Nest.band(edit self, number: Number, band: Band, day: Day) {
 
 // The bird may be one of the pair, or a chick that was banded here.
 pub fn Nest.reband(edit self, from: Band, to: Band) {
+  claim only_band_differs(old self, self, from, to)
+
   if @pair.has(from) { @pair = @pair.rebanded(from, to) }
   for _, edit egg in @eggs {
     if edit egg.fate is :hatched(chick) and chick.state is :banded(worn) and worn == from {

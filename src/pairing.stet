@@ -1,6 +1,6 @@
 // Which birds to pair next.
 import ./days { Day, later_of }
-import ./diary { Diary }
+import ./diary { Diary, is_rebanded }
 import ./family { Bird, Sex }
 import ./names { Band, SpeciesName }
 import ./nests { Number, Pair }
@@ -39,6 +39,17 @@ spec fn can_breed(diary: Diary, band: Band, species: SpeciesName, sex: Sex, day:
     and bird.facts.sex == sex
     and is_adult(diary, bird, day)
     and is_rested(diary, band, day)
+}
+
+// A new band never cuts short a bird's nesting or rest, and never keeps a ready bird from breeding.
+pub proof fn rebanding_keeps_readiness(before: Diary, after: Diary, from: Band, to: Band) {
+  require is_rebanded(before, after, from, to) and after.species == before.species
+  claim every band, bird in before.family.birds {
+    every sex: Sex, day: Day {
+      can_breed(after, band.rebanded(from, to), bird.species, sex, day)
+        == can_breed(before, band, bird.species, sex, day)
+    }
+  }
 }
 
 pub fn status(diary: Diary, band: Band, day: Day) -> Status {
