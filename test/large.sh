@@ -1,11 +1,11 @@
 #!/bin/sh
 # Runs the commands on a lifetime's diary: 30 generations, each with 100 nests of 4 banded chicks.
-# It's kept first egg by egg, and then by visits.
+# It's kept first egg by egg, then by visits, and last with every bird rebanded before it goes.
 set -eu
 
-# Prints the diary, as kept egg by egg or by visits.
+# Prints the diary, as kept egg by egg or by visits. A second argument adds the rebands.
 write_diary() {
-  awk -v kept_by="$1" '
+  awk -v kept_by="$1" -v with_rebands="${2:-}" '
 function entry(kind, values) {
   gsub(/`/, "\"", values)
   printf "%s{\"entry\":{\"%s\":[%s]}}\n", count++ ? "," : "", kind, values
@@ -40,7 +40,11 @@ BEGIN {
       }
       entry("close", nest "," date(year, "04-15"))
     }
-    for (bird = 0; bird < 400; bird++) entry("gone", band(year - 1, bird) "," date(year, "06-01"))
+    for (bird = 0; bird < 400; bird++) {
+      worn = band(year - 1, with_rebands ? bird "-R" : bird)
+      if (with_rebands) entry("reband", band(year - 1, bird) "," worn "," date(year, "05-01"))
+      entry("gone", worn "," date(year, "06-01"))
+    }
   }
   print "]}"
 }'
@@ -79,3 +83,9 @@ expect_text '90 laid' visit 3001 --eggs 30 --chicks 30 --lost 30 --on 2021-03-14
 expect_text 'VISIT NOW with bands' today
 expect_text 'Undid entry 54403' undo 54403
 expect_text '30 incubating, 30 failed, 30 hatched' nests 3001
+
+write_diary visits rebands > songbird-diary.json
+expect_text 'Entry 66402: 2020-399 rebanded NEW' reband 2020-399 NEW
+expect_text 'banded NEW' nests 3000
+expect_text 'father: 1990-0-R' tree NEW
+expect_text 'Undid entry 66402' undo 66402
