@@ -85,6 +85,13 @@ Siblings are 50% related, half siblings 25% and first cousins 12.5%, which is th
 
 Use `gone` for a banded bird that dies or is sold. To enter a bought bird's ancestors, add each with `bird`, mark it `gone`, and name it with `--father` or `--mother`.
 
+## Replacing a band
+    songbird reband JV-1 JV-9 --on 2026-12-05
+
+If a band is cut off or wears smooth, `reband OLD NEW` records the one that you fitted. The diary then behaves as if the bird had always worn NEW, and it keeps its family, its nests, its rest and its pairs' timing. Call it NEW from then on. Only `log` and `undo` still show entries as you wrote them. The date is just for the log, and is today unless you give one.
+
+A bird can be rebanded more than once, and while it's nesting. It's refused if no bird wears OLD, the bird is gone, the date is in the future, or any bird wears NEW or has worn it. Undoing it gives the bird OLD again, unless a later entry names NEW.
+
 ## Mistakes
     songbird log
     songbird undo 14
@@ -123,6 +130,11 @@ The numbers are those of the rules in NOTES.md. No proof says that a command can
 - Proved: a band that's in the tree can't be given to another bird, no two chicks wear the same band, and every banded chick's band is in the tree.
 - Only tested: printing the nests, and that different spellings of a band are the same band.
 
+**Replacing a band (3, 13)**
+- Proved: after a `reband`, the diary has the same birds, parents, dates, nests and eggs, with NEW wherever it had OLD. Each bird is ready to breed on just the same days as before, and no clash of dates is added.
+- Proved: short of an undo, no bird ever wears a replaced band again, and no entry that names one is accepted.
+- Only tested: that a pair's learned timing is just as it was, that the bird keeps its place in lists, the other refusals, and undoing a `reband`. One test replaces and gives back bands at random, and compares receipts, refusals and reports with those of a diary that has no `reband`.
+
 **Pairs (4, 5)**
 - Proved: a bird has just the parents that you gave it, or those of its nest. A ranked pair's figure is exactly what the textbook's tabular method gives for those two birds.
 - Proved: no pair is ranked if that's above the limit, or if either bird is gone, nesting or resting. Every other adult male and female of one species are ranked as a pair, and are recommended just when all four parents are known.
@@ -140,9 +152,9 @@ The numbers are those of the rules in NOTES.md. No proof says that a command can
 
 **Your records (7, 10)**
 - Proved: an accepted entry is added at the end of the log, and a refused one changes nothing. Only `undo` strikes one out, and only the one that you named. No entry is erased or rewritten, and no undo leaves entries that contradict each other.
-- Proved: the diary that the reports read has every bird, nest, egg, hatching, loss, band and closing that you haven't undone, and the day of each such visit. The compiler checks that only one function writes files.
+- Proved: the diary that the reports read has every bird, nest, egg, hatching, loss, band and closing that you haven't undone, and the day of each such visit. A band that you replaced is there as the one that its bird wears now. The compiler checks that only one function writes files.
 - Only tested: that entries take effect in order and undone ones have none, that older diaries still open, even with clashes, and saving and loading, with power cuts and two commands at once.
 
 Reading the command line, passing it to the right entry or report, and printing the result are only tested. That no bird is its own ancestor is checked as the program runs.
 
-On a test diary of 12,400 birds, with 400 ready to breed, `pairs` takes under a second. With its 3,000 nests kept by visits, `today` takes about 0.05 s.
+On a test diary of 12,400 birds, with 400 ready to breed, `pairs` takes under a second. With its 3,000 nests kept by visits, `today` takes about 0.05 s. Each `reband` on record adds about 0.1 ms to a command, or a second if nearly every bird has had one.
