@@ -110,18 +110,26 @@ To catch a mistyped year, `bird`, `update`, `nest` and `gone` refuse a date or a
 Ranges clash only if no days in them would do, and an unknown hatch date clashes with nothing. If it's the earlier record that's wrong, correct it first, by `update` or `undo`. `band` and `undo` never refuse a clash, and a diary that has one still opens.
 
 ## What's proved, and what's tested
-The numbers are those of the rules in NOTES.md. No proof says that a command can't crash.
+The numbers are those of the rules in NOTES.md. No proof says that a command can't crash. REVIEWS.md lists the bugs that reviews have found.
+
+Two jobs that every rule relies on are only tested:
+- reading your command, passing it to the right entry or report, and printing the result
+- going through your saved entries in order, so that each report has your latest limit, timings, `update`s and `unhatched`s, and nothing that you've undone
 
 **Banding (1, 8)**
-- Proved: if what you enter is true, no entry rules out the day that a chick really hatched. For a find, that takes for granted that the egg didn't hatch sooner than its species can, or than one of its pair's eggs surely has. For a visit, it also takes for granted that each chick and loss was put down to the right egg.
+
+An egg's earliest day is the first that its species could hatch, or sooner if one of its pair's eggs has surely been quicker. A hatching that's dated before its nest's `sitting` doesn't count toward that.
+- Proved: once an egg is on record, no true entry rules out the day that it really hatched. For a find, that assumes that it didn't hatch before its earliest day. For a visit, it also assumes that each chick and loss was put down to the right egg.
 - Proved: `hatch` enters the chick as found, unless you give its days by `--on` without `--found`.
-- Proved: the day's checks ask for a band on every day that a living, unbanded chick could be the right age, and warn you on any day that could be its last. They include each incubating egg from the first day that its species could hatch, or sooner if one of its pair's eggs surely has.
+- Proved: the day's checks ask for a band on every day that a living, unbanded chick could be the right age, and warn you on any day that could be its last. They include each incubating egg from its earliest day.
 - Proved: the report has a line for each check that's due, ahead of "Coming up".
-- Only tested: that an undo leaves the other entries meaning what they did, that the order in which you enter hatchings makes no difference, that the recorded days are no wider than they need be, how the likely days narrow, and the dates printed beside a check. One test follows chicks with known hatch days through random visits to their bands.
+- Only tested: that you aren't told to band on other days, the dates printed beside a check, and how the likely days narrow. One test follows chicks with known hatch days through random visits to their bands.
+- Only tested: that the order in which you enter hatchings makes no difference to the checks, that an undo leaves the other entries meaning what they did, and that a chick's days are no wider than they need be. A found chick's can stay too wide after you correct a mistake (see REVIEWS.md).
 
 **Visits (11, 12)**
 - Proved: after a visit, the nest has just the whole eggs and unbanded chicks that you counted, and just as many more failed eggs as you said were lost.
-- Proved: a nest has a deadline just when an egg is incubating, and it's later than the first day that one could hatch. Going by the pair's timing at that point, a chick that hatches by the deadline is then no older than the band ages' spread, unless bands fit at only one age. The day's checks include every deadline, and it's due from its day.
+- Proved: each nest with an incubating egg has a "visit by" date, which is after the first day that one could hatch. The day's checks always include that visit, and it's due from that date.
+- Proved: on that date, a new chick is no older than the band ages' spread (2 days for 5-7), unless bands fit at only one age. That goes by the pair's timing as it was when the date was given.
 - Only tested: which visits are refused, which eggs are new, hatched or lost, and their dates, all compared with entering them by hand. So are the deadline's exact day, printing it, and that an undone visit leaves no trace.
 - Only tested: rule 12 as a whole. One test follows real eggs through a keeper who only counts them and visits when told, and checks that each chick's days hold its real one, whichever egg it was put down to.
 
@@ -143,18 +151,18 @@ The numbers are those of the rules in NOTES.md. No proof says that a command can
 
 **Unknown ancestry (6)**
 - Proved: in `pairs` and `related`, a figure is either "unknown" or "at least" a percentage above zero, rounded down, and the ancestry beside it always says that something is unknown. In `birds`, the cell for a parent who isn't on record says "unknown".
-- Proved: the count of generations up to a pair's first unknown ancestor.
+- Proved: the diary rightly counts how many generations back a pair's first unknown ancestor is.
 - Only tested: the words for that count, writing out a percentage, and `tree`.
 
 **Birds' dates (9)**
-- Proved: no entry but a banding adds a clash, and no `bird`, `update`, `nest` or `gone` is accepted whose own dates or parents are part of one. When the check for clashes refuses an entry, the two records that it names really clash, and that entry gave one of the dates or the parent.
+- Proved: only `band` and `undo` can add a clash. No `bird`, `update`, `nest` or `gone` is accepted whose own dates or parents are part of one. If an entry is refused for a clash, the two records named really clash, and that entry gave one of the dates or the parent.
 - Only tested: the words of a refusal, and that `undo` doesn't refuse a clash. What's accepted and refused is also compared with a plain model, on random entries.
 
 **Your records (7, 10)**
-- Proved: an accepted entry is added at the end of the log, and a refused one changes nothing. Only `undo` strikes one out, and only the one that you named. No entry is erased or rewritten, and no undo leaves entries that contradict each other.
+- Proved: an accepted entry is added at the end of the log, and a refused one changes nothing. Only `undo` strikes one out, and only the one that you named. No entry is erased or rewritten, and no undo leaves an entry without one that it needs, such as a hatching without its egg.
 - Proved: the diary that the reports read has every bird, nest, egg, hatching, loss, band and closing that you haven't undone, and the day of each such visit. A band that you replaced is there as the one that its bird wears now. The compiler checks that only one function writes files.
-- Only tested: that entries take effect in order and undone ones have none, that older diaries still open, even with clashes, and saving and loading, with power cuts and two commands at once.
+- Only tested: that older diaries still open, even with clashes, and saving and loading, with power cuts and two commands at once.
 
-Reading the command line, passing it to the right entry or report, and printing the result are only tested. That no bird is its own ancestor is checked as the program runs.
+That no bird is its own ancestor is checked as the program runs.
 
 On a test diary of 12,400 birds, with 400 ready to breed, `pairs` takes under a second. With its 3,000 nests kept by visits, `today` takes about 0.05 s. Each `reband` on record adds about 0.1 ms to a command, or a second if nearly every bird has had one.
