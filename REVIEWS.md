@@ -66,3 +66,37 @@ Each of these follows a written rule, and could still hurt a keeper.
 - **A wrong parent can't be made unknown again** by `update`. If it came with the `bird` entry, that has to be undone, after all of the bird's nests. Until then its ancestry is shown as known. Should there be a way to say "unknown"?
 - **An undo can add a clash without a word.** C was entered as hatched in 2024, corrected to 2026-12-01, and given a father hatched in 2025. Undoing the correction leaves C older than his father, and "ready". Should `undo` warn? A bird can also be older than its grandparent, if the parent between them has no date.
 - **When one chick replaces another, the refusal gives the harmful advice.** It says to count the missing egg with `--lost`, which README.md warns against. The new chick is then "past its band age" on a day when its band fits. Should the refusal mention `loss` too?
+
+## 2027-01-08, second review, of 0912fe1
+The code hasn't changed, so the bugs above still stand. Tried on the built program, with nothing new found:
+- 1,200 random nests with known hatch days, three to a pair, kept by a mix of `egg`, `sitting`, `unhatched`, `hatch` and `visit`. With each egg entered in its turn, no true entry was refused, no recorded chick's band day was missed, and each sure day was right.
+- 2,700 undos, each compared with a diary that never had the entry. The only differences were eggs' numbers, and bug 2 above, which an undone `sitting` also shows.
+- 6,000 species' names in odd Unicode, and odd limits, numbers, ranges and options.
+- 300 saves with a kill at a random moment, a limit on file size, full or closed output, a private file's mode, and a diary with a byte order mark, CRLF or an unknown field.
+- One pair with 1,000 nests: `today` takes 0.6 s. With every bird's parents given by `update`, it takes 0.1 s for 2,000 birds, and 5 s for 12,400.
+
+Each example starts from the same three entries as above.
+
+### Bug
+**4. Correcting an egg's date silently drops its sightings, and its chick loses its sure day.**
+
+    songbird nest A B --on 2026-12-01
+    songbird egg 1 --on 2026-12-02
+    songbird egg 1 --on 2026-12-04                # entry 6, a slip for the 3rd
+    songbird unhatched 1 --on 2026-12-17          # both eggs are whole
+    songbird undo 6
+    songbird egg 1 --on 2026-12-03
+    songbird hatch 1 2 --found --on 2026-12-18
+    songbird today --on 2026-12-21
+
+- Right: the nest had only eggs on the 17th, so the chick is 3 or 4 days old, and "too young to band; band fits 2026-12-23..2026-12-24". That's what is printed if the date was right from the start. NOTES.md dates a find from when its egg "was last seen whole". Refusing the undo until the `unhatched` is undone would do too, as it is for a hatching, and ahead of a visit.
+- Seen: no refusal or warning, and `log` still has "eggs still unhatched on 2026-12-17". Yet the chick is "hatched 2026-12-14..2026-12-18", and `today` says "BAND NOW, tomorrow may be too late; band may fit 2026-12-19..2026-12-25".
+- The same line is printed with no undo, if the `unhatched` for the 17th is only entered after that find. If both chicks have been found by then, it's refused, with "no incubating egg in that nest had been laid by then", though it contradicts no record.
+
+### For the owner to decide
+Each of these follows a ticket, a written rule or a claim, and could still hurt a keeper. The worst is first.
+- **True entries can cost a band, if an `egg` comes before the visit that first counts older eggs.** Open a nest on 2026-12-01. On the 5th, enter that morning's `egg`, and then `visit --eggs 4`. All four count as laid on the 5th, as the ticket on visits asks, and you're told to visit by the 18th. An egg from the 2nd can hatch on the 13th, and be banded only on the 18th to 20th. After `visit --chicks 4` on the 18th, `today` says "Nothing to check" on all three days, against rules 1 and 12. Should a visit's new eggs date from its previous visit, or else the opening?
+- **Hatch days that you give are cut short without a warning.** After `unhatched` on 2026-12-15, `hatch --on 2026-12-12..2026-12-15` gives a chick that hatched on the 15th, and is "too young to band" on the 19th. So README.md's advice for a chick that looks older does nothing if the chick was overlooked, or if `unhatched` was typed first for the remaining egg. A claim asks for this, but `log` shows the whole range, and NOTES.md says that such a hatching "keeps those days". Should the receipt name the entry to undo?
+- **A mistyped year can still make a nestling an adult.** C was banded from an egg laid on 2026-12-02, and his parents have no hatch dates. `update C --sex male --hatched 2025-12-14` is accepted, and `pairs` recommends him at under four weeks old. Should hatching before one's own egg be a clash?
+- **A `sitting` that's entered late, without its real date, teaches an impossible timing.** With visits that count eggs on 2026-12-02 and 05, `sitting` on the 12th and a chick on the 14th, the diary is "Expecting 1-3 days of incubation". The chick's band "may fit 2026-12-10..2026-12-21". Should a hatching so far from its species' timing draw a warning?
+- **A wrongly sexed bird stays recommended.** A nest with no chicks may be how you learn that a cock is a hen. But `update --sex` is then refused ("recorded as a parent"), even if the nest had no egg, and `pairs` offers the same two again. The only ways out are to undo the nest or call the bird gone. Should a nest without chicks allow the correction?
