@@ -575,11 +575,19 @@ test "a chick is followed from its true hatch day to its band, whenever the keep
   with_pair(() => follow_season(lives, visits))
 }
 
-// Starts with five entries, the last of which is an egg in nest 1.
-fn with_one_egg(scene: fn()) {
+// Starts with four entries, the last of which opens nest 1.
+fn with_nest(opened: Str, scene: fn()) {
   with_empty_folder(() => {
     enter([add_species, "bird JV-1 shama --sex male", "bird JV-2 shama --sex female"])
-    enter(["nest JV-1 JV-2 --on 2026-12-01", "egg 1 --on 2026-12-03"])
+    enter(["nest JV-1 JV-2 --on {opened}"])
+    scene()
+  })
+}
+
+// Starts with five entries, the last of which is an egg in nest 1.
+fn with_one_egg(scene: fn()) {
+  with_nest("2026-12-01", () => {
+    enter(["egg 1 --on 2026-12-03"])
     scene()
   })
 }
@@ -610,6 +618,24 @@ test "a visit's counts become new eggs, chicks and losses" with scenarios {
         egg 3: laid 2026-12-03..2026-12-05, failed 2026-12-16
         Expecting 11-14 days of incubation, from this nest's hatchings.
       Visit again by 2026-12-18.
+
+      """
+  })
+}
+
+test "a visit's new eggs may be older than an egg that's on record" with scenarios {
+  with_nest("2026-12-01", () => {
+    enter(["egg 1 --on 2026-12-05"])
+    expect output_of("visit 1 --eggs 4 --on 2026-12-05") == """
+      Entry 6: nest 1 visited on 2026-12-05: eggs 4, chicks 0
+      Nest 1: shama JV-1 x JV-2, open since 2026-12-01
+        4 laid: 4 incubating, 0 failed, 0 hatched
+        egg 1: laid 2026-12-05, incubating, due 2026-12-16..2026-12-20
+        egg 2: laid 2026-12-01..2026-12-05, incubating, due 2026-12-12..2026-12-20
+        egg 3: laid 2026-12-01..2026-12-05, incubating, due 2026-12-12..2026-12-20
+        egg 4: laid 2026-12-01..2026-12-05, incubating, due 2026-12-12..2026-12-20
+        Expecting 11-15 days of incubation, from the species' timing.
+      Visit again by 2026-12-14.
 
       """
   })
