@@ -41,7 +41,7 @@ test "a nest has no deadline unless an egg is incubating" {
   expect deadline_after(entries[..each(1, 3)]) is none
 }
 
-// What really happens to an egg. The keeper only ever counts what's in the nest.
+// What really happens to an egg.
 data Life { after_previous: Few, incubation: UsualDays, lost_after: LossDay? }
 type Few = Int where 0 <= it <= 3
 type UsualDays = Int where 11 <= it <= 15
@@ -77,8 +77,14 @@ fn chick_days(diary: Diary, id: (Number, Number)) -> Span? {
   windows.days_hatched(diary, nest, egg, chick)
 }
 
-// Follows one nest, and returns the eggs that were on record before their chicks were found.
-fn follow(edit diary: Diary, number: Number, season: Season) -> Set<Number> {
+// Follows one nest, and returns the eggs that were on record before their chicks were found. The
+// keeper enters the eggs that are `by_hand` as they're laid, and otherwise only counts.
+fn follow(
+  edit diary: Diary,
+  number: Number,
+  season: Season,
+  by_hand: [Bool; 4] = [false; 4],
+) -> Set<Number> {
   opened = number * 100
   real = season.real_eggs(opened)
   sitting = real[0].laid + season.sits_after
@@ -86,6 +92,12 @@ fn follow(edit diary: Diary, number: Number, season: Season) -> Set<Number> {
 
   var recorded = Set<Number>(), last_visit = opened - 1
   for today in opened..opened + 40 {
+    for at, egg in real {
+      if by_hand[at] and egg.laid == today {
+        diary.apply(:egg(egg_id(number, diary.nest(number).eggs.size + 1), on(today)))
+      }
+    }
+
     if today == sitting and season.notes_sitting { diary.apply(:sitting(number, day(today))) }
     is_told = checks.checks(diary, day(today))
       .any(found => found.nest == number and found.task is :visit_today | :visit_with_bands)
@@ -100,7 +112,14 @@ fn follow(edit diary: Diary, number: Number, season: Season) -> Set<Number> {
       lost: real.count(egg => not egg.hatches and last_visit < egg.ends <= today),
     }
 
+    known = diary.nest(number).eggs.size
     diary.apply(:visit(number, visit))
+
+    // Each new egg may be any of those that he hadn't seen.
+    for at, egg in real {
+      if by_hand[at] or not (last_visit < egg.laid <= today) { continue }
+      for new in diary.nest(number).eggs.values()[known..] { expect new.laid.has(day(egg.laid)) }
+    }
 
     // Whichever eggs they're put down to, the new chicks' days hold their real ones.
     hatched = real.filter(egg => egg.hatches and last_visit < egg.ends <= today)
@@ -108,6 +127,7 @@ fn follow(edit diary: Diary, number: Number, season: Season) -> Set<Number> {
       .keys()
       .filter_map(egg => chick_days(diary, (number, egg)))
       .filter(days => days.last == day(today))
+      .sorted_by(days => days.first)
     expect entered.size == hatched.size
     for at, egg in hatched.sorted_by(one => one.ends) { expect entered[at].has(day(egg.ends)) }
     last_visit = today
@@ -128,6 +148,17 @@ test "a keeper who visits when told has a sure day for each recorded egg's chick
       days = chick_days(diary, (at + 1, egg)) else continue
       expect days.surely_after(ages) is not none or spread == 0
     }
+  }
+}
+
+test "however egg and visit are mixed, the real laying and hatching days are kept" (
+  season: Season,
+  by_hand: [Bool; 4],
+) {
+  var diary = diary_with([])
+  for egg in follow(edit diary, 1, season, by_hand) {
+    days = chick_days(diary, (1, egg)) else continue
+    expect days.surely_after(shama_timings.band_age) is not none
   }
 }
 
