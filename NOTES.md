@@ -13,10 +13,11 @@ None.
 7. Nothing that I've recorded is lost, even if the power fails or two commands run at once.
 8. Unless I give a hatching's days myself, the diary treats the chick as found.
 9. No bird, update, nest or `gone` that I enter adds a clash of dates, in whatever order I enter them.
-10. Every diary that opened before still opens, with all of its records.
+10. Every diary that opened before still opens, with all of its records, and the same eggs hatched, lost and banded.
 11. After a visit, the nest has just the eggs and chicks that I counted, and no egg fails unless I said so.
 12. If I visit when told, and eggs keep to their species' timing, each recorded egg's chick has a day when its band surely fits, unless bands fit at only one age. That day is promised only while the pair's earliest possible day stays as it was when the deadline was given.
 13. A rebanded bird keeps its whole history: its family, its nests, its rest, and what the diary has learned of its pairs' timing.
+14. However I mix `egg` and `visit`, a visit's new eggs keep every possible laying day.
 
 ## Other rules
 - Bands ignore case, and a space is the same as a hyphen. They're ASCII, unique across species, and never reused. Species' names are compared in the same way.
@@ -33,7 +34,7 @@ None.
 - A hatching that the log shows as "hatched on" keeps those days, even if an earlier version saved it for a plain `hatch` or a `--found`.
 - A chick hatches at age 0. One that dies still counts as a hatched egg.
 - A hatching, or an egg's loss, can't be undone ahead of a later `unhatched` in its nest, which would then count for that egg too. Nor can a hatching ahead of its chick's loss.
-- A visit's new eggs take the lowest free numbers. They were laid from the latest of the nest's opening, its previous visit and its newest egg's first laying day, even if that egg has hatched or failed.
+- A visit's new eggs take the lowest free numbers. If an earlier version saved the visit, they're also dated no earlier than the newest egg's first laying day, even if that egg has hatched or failed.
 - A visit's extra chicks are found one at a time, from the oldest incubating egg, so an early one can make the next one due. Its lost eggs are the newest that are left. Age goes by first laying day, then by number.
 - A nest can be visited more than once in a day. Later entries of other kinds aren't checked against a visit's counts, but an egg that it saw whole can't have hatched or failed before it.
 - A visit saves only its date and counts, and its finds are dated by the entries that stand before it. So undoing an earlier `species`, `sitting` or early hatching dates them afresh, and is refused if one of them then wasn't due.

@@ -11,7 +11,7 @@ Enter a species and your birds once. These timings, in days, are only an example
     songbird bird JV-1 murai-batu --sex male
     songbird bird JV-2 murai-batu --sex female
 
-Then record what you see. Without `--on`, the date is today in your time zone.
+Then record what you see. Without `--on`, the date is today in your time zone. Date a nest's opening before any egg could have been laid.
 
     songbird nest JV-1 JV-2 --on 2026-12-15
     songbird egg 1 --on 2026-12-17..2026-12-18    # in nest 1, on one of these days
@@ -67,7 +67,7 @@ The last of those prints:
 
 Then `band` each chick and `close` the nest, as above. A banded chick is no longer counted.
 
-Anything more than the nest had is a new egg. Each extra chick is a find, from the oldest egg, and the lost eggs are the newest. A visit is refused if a chick is missing (first enter its `loss` or `band`), if an egg is (count it with `--lost`), or if a chick wasn't due yet (first give its days with `hatch --on`).
+Anything more than the nest had is a new egg, laid on any day since the nest's previous visit, or else its opening, whatever eggs are on record. So **date a nest's opening before any egg could have been laid,** with `nest --on` if it has eggs already. Each extra chick is a find, from the oldest egg, and the lost eggs are the newest. A visit is refused if a chick is missing (first enter its `loss` or `band`), if an egg is (count it with `--lost`), or if a chick wasn't due yet (first give its days with `hatch --on`).
 
 **Counts can't show one chick replacing another.** If one dies and another hatches between visits, it looks as if an egg is missing, and `--lost` would give the new chick the dead one's age. So enter the death with `loss` before the visit.
 

@@ -82,12 +82,21 @@ test "a saved diary with every kind of entry is read, replayed and saved without
   expect json.decode_saved<Journal>(json.encode(journal)) == journal
 }
 
-test "a visit is saved as its date and counts" {
-  saved = `{"lines":[{"entry":{"visit":[1,{"day":"1970-01-03","eggs":3,"chicks":2,"lost":1}]},`
-    + `"is_undone":false}]}`
+test "a visit is saved as its date, its counts and how it dates new eggs" {
+  saved = `{"lines":[{"entry":{"visit":[1,{"stet_version":2,"day":"1970-01-03","eggs":3,"chicks":2,`
+    + `"lost":1,"follows_newest_egg":false}]},"is_undone":false}]}`
   journal = json.decode_saved<Journal>(saved)
   expect journal.lines[0].entry == :visit(1, Visit { day: day(2), eggs: 3, chicks: 2, lost: 1 })
   expect json.encode(journal) == saved
+}
+
+test "a visit that was saved as version 1 keeps its meaning when it's saved again" {
+  saved = `{"lines":[{"entry":{"visit":[1,{"day":"1970-01-03","eggs":3,"chicks":2,"lost":1}]},`
+    + `"is_undone":false}]}`
+  journal = json.decode_saved<Journal>(saved)
+  expect journal.lines[0].entry
+    == :visit(1, Visit { day: day(2), eggs: 3, chicks: 2, lost: 1, follows_newest_egg: true })
+  expect json.decode_saved<Journal>(json.encode(journal)) == journal
 }
 
 test "a reband is saved as its old band, its new one and its date" {
@@ -211,7 +220,7 @@ type UpToTwo = Int where 0 <= it <= 2
 type Slip = Int where -1 <= it <= 2
 
 // A visit's counts are drawn as changes to what its nest has, so that most are accepted.
-data Counting { more_eggs: Slip, more_chicks: Slip, lost: UpToTwo }
+data Counting { more_eggs: Slip, more_chicks: Slip, lost: UpToTwo, is_version_1: Bool }
 type Act = count(Counting) | lay(days_ago: Gap) | sit | hatch_by_hand(Gap) | lose_first
 data Turn { nest: Few, days_later: Gap, act: Act }
 
@@ -222,6 +231,7 @@ fn Counting.visit(self, nest: Nest, today: Int) -> Visit {
     eggs: (nest.tally().incubating + @more_eggs - @more_chicks - @lost).clamp(0, 30),
     chicks: (chicks + @more_chicks).clamp(0, 30),
     lost: @lost,
+    follows_newest_egg: @is_version_1,
   }
 }
 
@@ -260,7 +270,11 @@ fn by_hand(take diary: Diary, number: Number, visit: Visit, previous_visit: Day)
   counted = visit.eggs + visit.chicks + visit.lost
   if visit.chicks < chicks or counted < had { return none }
 
-  first = try (eggs.map(egg => egg.laid.first) + [previous_visit, day(0)]).max()
+  var first = previous_visit
+  if visit.follows_newest_egg {
+    first = try (eggs.map(egg => egg.laid.first) + [first]).max()
+  }
+
   for new in 1..=counted - had {
     diary.apply(:egg(egg_id(number, eggs.size + new), Span { first, last: visit.day }))
   }

@@ -602,10 +602,10 @@ test "a visit's counts become new eggs, chicks and losses" with scenarios {
       Nest 1: shama JV-1 x JV-2, open since 2026-12-01
         3 laid: 3 incubating, 0 failed, 0 hatched
         egg 1: laid 2026-12-03, incubating, due 2026-12-14..2026-12-20
-        egg 2: laid 2026-12-03..2026-12-05, incubating, due 2026-12-14..2026-12-20
-        egg 3: laid 2026-12-03..2026-12-05, incubating, due 2026-12-14..2026-12-20
+        egg 2: laid 2026-12-01..2026-12-05, incubating, due 2026-12-12..2026-12-20
+        egg 3: laid 2026-12-01..2026-12-05, incubating, due 2026-12-12..2026-12-20
         Expecting 11-15 days of incubation, from the species' timing.
-      Visit again by 2026-12-16.
+      Visit again by 2026-12-14.
 
       """
 
@@ -613,10 +613,10 @@ test "a visit's counts become new eggs, chicks and losses" with scenarios {
       Entry 7: nest 1 visited on 2026-12-16: eggs 1, chicks 1, lost 1
       Nest 1: shama JV-1 x JV-2, open since 2026-12-01
         3 laid: 1 incubating, 1 failed, 1 hatched
-        egg 1: laid 2026-12-03, hatched 2026-12-14..2026-12-16, band fits 2026-12-21 (may fit 2026-12-19..2026-12-23)
-        egg 2: laid 2026-12-03..2026-12-05, incubating, due 2026-12-16..2026-12-19 (possible 2026-12-16..2026-12-20)
-        egg 3: laid 2026-12-03..2026-12-05, failed 2026-12-16
-        Expecting 11-14 days of incubation, from this nest's hatchings.
+        egg 1: laid 2026-12-03, failed 2026-12-16
+        egg 2: laid 2026-12-01..2026-12-05, hatched 2026-12-12..2026-12-16, band may fit 2026-12-17..2026-12-23
+        egg 3: laid 2026-12-01..2026-12-05, incubating, due 2026-12-16..2026-12-20
+        Expecting 11-15 days of incubation, from the species' timing.
       Visit again by 2026-12-18.
 
       """
@@ -638,6 +638,37 @@ test "a visit's new eggs may be older than an egg that's on record" with scenari
       Visit again by 2026-12-14.
 
       """
+  })
+}
+
+// Adds entries to the diary's file as an earlier version saved them, whatever is refused today.
+fn add_saved(entries: [Str]) {
+  saved = read_file("songbird-diary.json") else panic("there's a diary")
+  var text = copy saved.cut_last(']').0
+  for entry in entries { text += `,{"entry":` + entry + `,"is_undone":false}` }
+  write_file("songbird-diary.json", text + "]}")
+}
+
+test "visits that an earlier version saved have the same eggs hatched and lost" with scenarios {
+  with_one_egg(() => {
+    add_saved([
+      `{"visit":[1,{"day":"2026-12-05","eggs":2,"chicks":0,"lost":0}]}`,
+      `{"visit":[1,{"day":"2026-12-16","eggs":0,"chicks":1,"lost":1}]}`,
+      `{"band":[{"nest":1,"egg":1},"JV-3","2026-12-21"]}`,
+      `{"sitting":[1,"2026-12-22"]}`,
+    ])
+
+    nest = """
+      Nest 1: shama JV-1 x JV-2, sitting since 2026-12-22
+        2 laid: 0 incubating, 1 failed, 1 hatched
+        egg 1: laid 2026-12-03, hatched 2026-12-14..2026-12-16, banded JV-3
+        egg 2: laid 2026-12-03..2026-12-05, failed 2026-12-16
+
+      """
+
+    expect output_of("nests 1") == nest
+    enter(["limit 5"])
+    expect output_of("nests 1") == nest
   })
 }
 
@@ -680,7 +711,7 @@ test "a visit that doesn't fit its nest says what to enter, and saves nothing" w
       "that leaves 1 egg missing; count any that are gone or thrown out with --lost",
     )
     expect_refused(
-      "visit 1 --eggs 3 --chicks 1 --on 2026-12-13",
+      "visit 1 --eggs 3 --chicks 1 --on 2026-12-11",
       "a chick wasn't due yet, so first say when it may have hatched, "
         + "with hatch --on FIRST..LAST (after egg, if its egg isn't on record)",
     )
@@ -694,7 +725,7 @@ test "a visit that doesn't fit its nest says what to enter, and saves nothing" w
       )
     }
 
-    enter(["band 1 1 C --on 2026-12-21", "visit 1 --lost 1", "close 1"])
+    enter(["band 1 2 C --on 2026-12-21", "visit 1 --lost 1", "close 1"])
     expect_refused("visit 1", "that nest is closed")
   })
 }
@@ -709,8 +740,8 @@ test "a visit's early chick can make the next one due, as a find does" with scen
 
 test "later entries aren't checked against a visit's counts" with scenarios {
   with_one_egg(() => {
-    enter([first_visit, second_visit, "egg 1 --on 2026-12-04", "loss 1 1 --on 2026-12-15"])
-    expect run_command("hatch 1 2 --on 2026-12-15")
+    enter([first_visit, second_visit, "egg 1 --on 2026-12-04", "loss 1 2 --on 2026-12-15"])
+    expect run_command("hatch 1 3 --on 2026-12-15")
       == refusal("that's before the egg was last recorded unhatched (2026-12-16)")
   })
 }
@@ -722,10 +753,10 @@ test "a later visit takes over the eggs of one that's undone" with scenarios {
     expect output_of("nests 1") == """
       Nest 1: shama JV-1 x JV-2, open since 2026-12-01
         3 laid: 1 incubating, 1 failed, 1 hatched
-        egg 1: laid 2026-12-03, hatched 2026-12-14..2026-12-16, band fits 2026-12-21 (may fit 2026-12-19..2026-12-23)
-        egg 2: laid 2026-12-03..2026-12-16, incubating, due 2026-12-16..2026-12-30 (possible 2026-12-16..2026-12-31)
-        egg 3: laid 2026-12-03..2026-12-16, failed 2026-12-16
-        Expecting 11-14 days of incubation, from this nest's hatchings.
+        egg 1: laid 2026-12-03, failed 2026-12-16
+        egg 2: laid 2026-12-01..2026-12-16, hatched 2026-12-12..2026-12-16, band may fit 2026-12-17..2026-12-23
+        egg 3: laid 2026-12-01..2026-12-16, incubating, due 2026-12-16..2026-12-31
+        Expecting 11-15 days of incubation, from the species' timing.
 
       """
   })
@@ -800,28 +831,28 @@ test "today asks for a visit from its deadline, and for bands once one may fit" 
       Checks for 2026-12-16:
         nest 1 (JV-1 x JV-2): VISIT today, so that any chick's age is known
         nest 1 (JV-1 x JV-2), egg 1: look for a chick; due 2026-12-14..2026-12-20
-        nest 1 (JV-1 x JV-2), egg 2: look for a chick; due 2026-12-14..2026-12-20
-        nest 1 (JV-1 x JV-2), egg 3: look for a chick; due 2026-12-14..2026-12-20
+        nest 1 (JV-1 x JV-2), egg 2: look for a chick; due 2026-12-12..2026-12-20
+        nest 1 (JV-1 x JV-2), egg 3: look for a chick; due 2026-12-12..2026-12-20
 
       """
 
     enter([second_visit])
     expect output_of("today --on 2026-12-21") == """
       Checks for 2026-12-21:
-        nest 1 (JV-1 x JV-2), chick 1: BAND NOW, tomorrow may be too late; band fits 2026-12-21 (may fit 2026-12-19..2026-12-23)
+        nest 1 (JV-1 x JV-2), chick 2: BAND NOW, tomorrow may be too late; band may fit 2026-12-17..2026-12-23
         nest 1 (JV-1 x JV-2): VISIT NOW with bands: an unseen chick may be old enough
-        nest 1 (JV-1 x JV-2), egg 2: overdue: candle it, or record its hatching or loss; due 2026-12-16..2026-12-19 (possible 2026-12-16..2026-12-20)
+        nest 1 (JV-1 x JV-2), egg 3: overdue: candle it, or record its hatching or loss; due 2026-12-16..2026-12-20
 
       """
 
     enter(["undo 6"])
     expect output_of("today --on 2026-12-16") == """
       Checks for 2026-12-16:
-        nest 1 (JV-1 x JV-2), egg 2: look for a chick; due 2026-12-16..2026-12-30 (possible 2026-12-16..2026-12-31)
+        nest 1 (JV-1 x JV-2), egg 3: look for a chick; due 2026-12-16..2026-12-31
 
       Coming up:
         nest 1 (JV-1 x JV-2): visit by 2026-12-18
-        nest 1 (JV-1 x JV-2), chick 1: too young to band; band fits 2026-12-21 (may fit 2026-12-19..2026-12-23)
+        nest 1 (JV-1 x JV-2), chick 2: too young to band; band may fit 2026-12-17..2026-12-23
 
       """
   })

@@ -1,5 +1,6 @@
 // One breeding attempt, and what became of each of its eggs. A record is refused only if it can't
 // be true, and never because it's earlier or later than expected.
+import json { Json }
 import ./days { Day, Span, Wait, earlier_of, later_of }
 import ./names { Band, SpeciesName }
 
@@ -65,7 +66,29 @@ pub data Visit {
   eggs: Count,    // whole
   chicks: Count,  // living and unbanded
   lost: Count,    // eggs that are newly missing, or were thrown out
+
+  // Only for a visit that was saved as version 1, which took no new egg to be older than one on
+  // record. Dating those earlier would change which of its nest's eggs hatched or were lost.
+  follows_newest_egg: Bool = false,
 }
+
+pub Visit is Json {
+  version = 2
+
+  fn upgrade(take old: VisitV1) -> Visit {
+    Visit {
+      day: old.day,
+      eggs: old.eggs,
+      chicks: old.chicks,
+      lost: old.lost,
+      follows_newest_egg: true,
+    }
+  }
+}
+
+data VisitV1 { day: Day, eggs: Count, chicks: Count, lost: Count }
+
+pub VisitV1 is Json
 
 pub type Nest {
   pub readonly pair: Pair,
@@ -387,6 +410,13 @@ pub fn Nest.begin_visit(edit self, visit: Visit) {
       and @whole_eggs() + @waiting_chicks() == visit.eggs + visit.chicks + visit.lost
   }
 
+  // A new egg may have been laid on any day since the nest was last counted.
+  claim every added, now in @eggs {
+    if not (old @eggs).has(added) and not visit.follows_newest_egg {
+      now.laid.first == (@visited.last() else @opened) and now.laid.last == visit.day
+    }
+  }
+
   if @closed is not none { fail NestError.closed }
   check_not_before(visit.day, :latest_record, @latest_record)
 
@@ -396,7 +426,10 @@ pub fn Nest.begin_visit(edit self, visit: Visit) {
   if new_eggs < 0 { fail NestError.eggs_missing(-new_eggs) }
 
   var first = @visited.last() else @opened
-  for _, egg in @eggs { first = later_of(first, egg.laid.first) }
+  if visit.follows_newest_egg {
+    for _, egg in @eggs { first = later_of(first, egg.laid.first) }
+  }
+
   for _ in 0..new_eggs { @lay(next_number(@eggs), Span { first, last: visit.day }) }
 }
 
