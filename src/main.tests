@@ -824,6 +824,27 @@ test "an entry isn't undone if a visit's chick wasn't due without it" with scena
   })
 }
 
+test "a hen doesn't start sitting after her chick has hatched" with scenarios {
+  with_nest("2026-11-01", () => {
+    enter(["egg 1 --on 2026-11-02", "hatch 1 1 --on 2026-11-10", "band 1 1 JV-3 --on 2026-11-16"])
+    enter(["nest JV-1 JV-2 --on 2026-12-10", "egg 2 --on 2026-12-12"])
+    expect_refused("sitting 1 --on 2026-12-12", "that's after chick 1 had hatched (2026-11-10)")
+
+    enter(["hatch 2 1 --found --on 2026-12-25"])
+    expect output_of("today --on 2026-12-27").contains("chick 1: BAND NOW")
+    enter(["sitting 1 --on 2026-11-10"])
+  })
+}
+
+test "a chick doesn't hatch before its hen starts sitting" with scenarios {
+  options = each("--found --on 2026-11-15", "--on 2026-11-15", "--on 2026-11-15..2026-12-11")
+  with_nest("2026-11-01", () => {
+    enter(["egg 1 --on 2026-11-02", "sitting 1 --on 2026-12-12"])
+    expect_refused("hatch 1 1 {options}", "that's before the hen started sitting (2026-12-12)")
+    enter(["hatch 1 1 --on 2026-11-15..2026-12-12"])
+  })
+}
+
 test "today asks for a visit from its deadline, and for bands once one may fit" with scenarios {
   with_one_egg(() => {
     enter([first_visit])
