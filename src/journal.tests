@@ -343,3 +343,50 @@ test "undoing a visit leaves the diary as if it had never been entered" (turns: 
     }
   }
 }
+
+// These are typed in any order, and each has a date of its own.
+type Record = sit | hatch(Few, doubt: UpToTwo) | find(Few) | count_chicks(Few) | lose(Few)
+type LateDay = Int where 9 <= it <= 14
+
+fn Record.entry(self, nest: Number, date: Int) -> Entry {
+  match self {
+    :sit => :sitting(nest, day(date))
+    :hatch(egg, doubt) => :hatch(egg_id(nest, egg), between(date - doubt, date))
+    :find(egg) => :found(egg_id(nest, egg), on(date))
+    :count_chicks(chicks) =>
+      :visit(nest, Visit { day: day(date), eggs: 2 - chicks, chicks, lost: 0 })
+    :lose(egg) => :loss(egg_id(nest, egg), Loss { day: day(date) })
+  }
+}
+
+fn hatched_before_sitting(nest: Nest) -> Bool {
+  sitting = nest.sitting_since else return false
+  nest.eggs.any((_, egg) => egg.fate is :hatched(chick) and chick.hatched.last < sitting)
+}
+
+// The pair's timing would leave such a chick out, however early it was.
+test "no entry or undo leaves a chick that hatched before its hen sat" (
+  records: [(Few, Record, LateDay); 10],
+) {
+  var journal = two_empty_nests()
+  for nest in 1..=2 {
+    for egg in 1..=2 { expect journal.accepts(:egg(egg_id(nest, egg), on(0))) }
+  }
+
+  for (nest, record, date) in records {
+    entry = record.entry(nest, date)
+    var unchecked = journal.replay(), is_possible = true
+    unchecked.apply(entry) catch _ { is_possible = false }
+    is_accepted = journal.accepts(entry)
+    expect not hatched_before_sitting(journal.replay().nest(nest))
+    if is_possible and record is :sit | :hatch(_, _) {
+      expect is_accepted == not hatched_before_sitting(unchecked.nest(nest))
+    }
+  }
+
+  for number in 1..=journal.lines.size {
+    var undone = copy journal
+    change = undone.undo(number) catch _ { continue }
+    expect not change.diary.nests.any((_, nest) => hatched_before_sitting(nest))
+  }
+}
