@@ -24,6 +24,7 @@ None.
 - A band that was replaced is never reused either, even for the same bird. So `reband` refuses a new band that any bird wears or has worn. Undoing a `reband` frees its new band.
 - A rebanded bird keeps its place in every list, and among pairs that tie.
 - A record is refused if it's in the future or contradicts its nest's other records, and never for being earlier or later than expected.
+- A `sitting` that's after several chicks' hatchings names the earliest. Banded and dead chicks count.
 - Incubation counts from the later of an egg's laying and the hen's sitting. If no sitting is recorded, it may have started on any day up to the last egg.
 - A pair's own timing replaces its species' as the likely window once three of its eggs have incubations known to within a day, as they are if the sitting is recorded and `unhatched` is entered the day before a find. After one egg hatches, its nestmates are expected to take as long, give or take a day. If it kept to its species' timing, they're held to that too, or to the pair's if it kept to both.
 - In learning a timing, a find isn't taken to be quicker than both its species and the quickest that any of its pair's eggs has surely been.

@@ -102,6 +102,8 @@ An undone visit is as if you'd never entered it: later visits keep their counts,
 
 The exit code is 1 if a command is refused or the diary can't be read or saved, 2 for a wrong command line, and 3 if only the output was lost.
 
+A `sitting` is refused if it's after the last day on which one of its nest's chicks may have hatched, and so is a `hatch` whose last day is before its nest's sitting. The same day is fine, and the refusal names the other record's date. `undo` never refuses for this, and a diary that has such a sitting still opens. Undo it, or that hatching teaches nothing of how early the pair can be.
+
 To catch a mistyped year, `bird`, `update`, `nest` and `gone` refuse a date or a parent that makes one of these clashes, and name both records:
 - a bird hatched before its father or mother did, or on the same day
 - a nest opened before either of its pair hatched

@@ -3,6 +3,7 @@
 // That also means that making one of those stricter can make old files unreadable.
 import json { Json }
 import ./clashes { Clash }
+import ./contradictions
 import ./days { Day }
 import ./diary { Diary }
 import ./entries { EggId, Entry }
@@ -95,8 +96,9 @@ pub fn Journal.add<E>(edit self, today: Day, write: pure fn(Diary) -> Entry fail
     proof clashes.rebanding_adds_none(before, diary, from, to)
   }
 
-  // This isn't a rule of Diary.apply, since a saved diary with a clash still has to open.
+  // These aren't rules of Diary.apply, since a saved diary that breaks one still has to open.
   clashes.check(diary, entry)
+  contradictions.check(diary, entry)
   @lines.push(Line { entry })
   Change { number: @lines.size, entry, diary }
 }

@@ -845,6 +845,21 @@ test "a chick doesn't hatch before its hen starts sitting" with scenarios {
   })
 }
 
+test "a sitting is judged by the first chick, even a visit's that has died" with scenarios {
+  with_one_egg(() => {
+    enter([first_visit, second_visit, "loss 1 2 --on 2026-12-17", "hatch 1 3 --on 2026-12-18"])
+    expect_refused("sitting 1 --on 2026-12-19", "that's after chick 2 had hatched (2026-12-16)")
+  })
+}
+
+test "a saved sitting that's after a hatching holds up no other entry or undo" with scenarios {
+  with_one_egg(() => {
+    enter(["egg 1 --on 2026-12-04", "hatch 1 1 --on 2026-12-15"])
+    add_saved([`{"sitting":[1,"2026-12-17"]}`])
+    enter(["hatch 1 2 --on 2026-12-17", "band 1 1 C", "undo 9", "undo 6", "undo 8"])
+  })
+}
+
 test "today asks for a visit from its deadline, and for bands once one may fit" with scenarios {
   with_one_egg(() => {
     enter([first_visit])

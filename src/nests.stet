@@ -173,6 +173,7 @@ pub type NestError =
   | already_lost(Number)
   | already_banded(Band)
   | already_sitting(Day)
+  | hatched_already(Number, Day)
   | nothing_incubating
   | still_incubating
   | too_early(Milestone, Day)
@@ -182,6 +183,7 @@ pub type NestError =
 
 pub table Milestone | description: Str {
   opened            | "the nest was opened"
+  sitting           | "the hen started sitting"
   seen_unhatched    | "the egg was last recorded unhatched"
   hatched           | "the chick hatched"
   latest_record     | "the nest's latest record"
@@ -198,6 +200,7 @@ pub NestError is Shown {
       :already_lost(egg) => "egg {egg} is already recorded as a loss"
       :already_banded(band) => "that chick is already in the family tree, as {band}"
       :already_sitting(day) => "the hen has been sitting since {day}"
+      :hatched_already(chick, day) => "that's after chick {chick} had hatched ({day})"
       :nothing_incubating => "no incubating egg in that nest had been laid by then"
       :still_incubating => "an egg is still incubating; record its hatching or its loss first"
       :too_early(milestone, day) => "that's before {milestone.description} ({day})"

@@ -1,0 +1,39 @@
+// Entries that contradict a chick's hatch days. Diary.apply lets these pass, since a diary that was
+// saved with one still has to open.
+import ./days { Day }
+import ./diary { Diary }
+import ./entries { Entry }
+import ./nests { Nest, NestError }
+
+// Fails if the entry contradicts another, in a diary that it has just been applied to.
+pub fn check(diary: Diary, entry: Entry) {
+  // A sitting or a hatching is refused just when it has a chick hatch before its hen sat.
+  claim if entry is :sitting(number, day) and diary.nests.get(number) is some(nest) {
+    fails == any _, egg in nest.eggs { egg.fate is :hatched(chick) and chick.hatched.last < day }
+  }
+
+  claim if entry is :hatch(id, days) | :found(id, days) and diary.nests.get(id.nest) is some(nest) {
+    fails == (nest.sitting_since is some(since) and days.last < since)
+  }
+
+  match entry {
+    :sitting(number, day) => check_sitting(diary.nest(number), day)
+    :hatch(id, days) | :found(id, days) => {
+      if diary.nest(id.nest).sitting_since is some(since) and days.last < since {
+        fail NestError.too_early(:sitting, since)
+      }
+    }
+    else => {}  // A visit can't be dated before any of its nest's records.
+  }
+}
+
+fn check_sitting(nest: Nest, day: Day) {
+  hatchings = nest.eggs.filter_map((number, egg) => {
+    :hatched(chick) = egg.fate else return none
+    (chick.hatched.last, number)
+  })
+
+  if hatchings.min() is some((hatched, number)) and hatched < day {
+    fail NestError.hatched_already(number, hatched)
+  }
+}
