@@ -860,6 +860,23 @@ test "a saved sitting that's after a hatching holds up no other entry or undo" w
   })
 }
 
+test "the receipt says so when the keeper's hatch days are cut" with scenarios {
+  with_nest("2026-12-01", () => {
+    enter(["egg 1 --on 2026-12-02", "unhatched 1 --on 2026-12-15"])
+    expect output_of("hatch 1 1 --on 2026-12-12..2026-12-15") == """
+      Entry 7: nest 1: egg 1 hatched on 2026-12-12..2026-12-15
+      Nest 1: shama JV-1 x JV-2, open since 2026-12-01
+        1 laid: 0 incubating, 0 failed, 1 hatched
+        egg 1: laid 2026-12-02, hatched 2026-12-15, band fits 2026-12-20..2026-12-22
+      Days before 2026-12-15 don't count, since the egg was recorded whole then. If that's wrong, undo that entry.
+
+      """
+
+    enter(["undo 6"])
+    expect output_of("nests 1").contains("hatched 2026-12-12..2026-12-15, ")
+  })
+}
+
 test "today asks for a visit from its deadline, and for bands once one may fit" with scenarios {
   with_one_egg(() => {
     enter([first_visit])
