@@ -877,6 +877,37 @@ test "the receipt says so when the keeper's hatch days are cut" with scenarios {
   })
 }
 
+// Each way that an egg comes to be recorded whole.
+type Sighting = laying | unhatched | visit
+type Offset = Int where -3 <= it <= 1
+
+test "a receipt shows all the hatch days that were given, or ends by saying which count" (
+  sighting: Sighting,
+  from: Offset,
+  is_found: Bool,
+) with scenarios {
+  with_nest("2026-12-01", () => {
+    whole = season_day(0)
+    laid = if sighting is :laying { season_days(0, 1) } else { season_days(-14, -14) }
+    enter(["egg 1 --on {laid}"])
+    if sighting is :unhatched { enter(["unhatched 1 --on {whole}"]) }
+    if sighting is :visit { enter(["visit 1 --eggs 1 --on {whole}"]) }
+    move_to_dawn("{season_day(12)}")
+
+    receipt =
+      output_of(if is_found { "hatch 1 1" } else { "hatch 1 1 --on {season_days(from, 1)}" })
+    if is_found or receipt.contains(", hatched {season_days(from, 1)}, ") {
+      expect not receipt.contains("Days before")
+    } else {
+      expect receipt.contains(", hatched {season_days(0, 1)}, ")
+      expect receipt.ends_with(
+        "\nDays before {whole} don't count, since the egg was recorded whole then. "
+          + "If that's wrong, undo that entry.\n"
+      )
+    }
+  })
+}
+
 test "today asks for a visit from its deadline, and for bands once one may fit" with scenarios {
   with_one_egg(() => {
     enter([first_visit])
