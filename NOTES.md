@@ -32,7 +32,7 @@ None.
 - A find assumes that the chick was no quicker than its species or pair has shown, and rule 1 goes by that. If it looks older, the keeper enters its days by hand.
 - A find dates a hatching from the later of the egg's earliest possible day and when it was last seen whole. If the egg wasn't due yet, the keeper has to give the days. The days widen if that sighting is undone, the species' incubation is shortened, or any of the pair's eggs turns out to have hatched early, even this one.
 - A bird in the family tree keeps the hatch days that it had when it was banded, unless `update` changes them.
-- A hatching that the log shows as "hatched on" keeps those days, even if an earlier version saved it for a plain `hatch` or a `--found`.
+- A hatching that the log shows as "hatched on" keeps those days from when its egg was last recorded whole, even if an earlier version saved it for a plain `hatch` or a `--found`. An egg counts as whole on its first laying day, so the receipt also warns of days before that.
 - A chick hatches at age 0. One that dies still counts as a hatched egg.
 - A hatching, or an egg's loss, can't be undone ahead of a later `unhatched` in its nest, which would then count for that egg too. Nor can a hatching ahead of its chick's loss.
 - A visit's new eggs take the lowest free numbers. If an earlier version saved the visit, they're also dated no earlier than the newest egg's first laying day, even if that egg has hatched or failed.

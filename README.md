@@ -37,7 +37,11 @@ Enter a hatching by what you know of it:
 | The day that it hatched, even if that's today | `hatch 1 1 --on DATE` |
 | That it hatched on one of a few days | `hatch 1 1 --on FIRST..LAST` |
 
-A chick that you found may have hatched on any day since its egg was last seen whole. But the diary assumes that it was no quicker than its species or its pair has shown, and refuses a find if the egg wasn't due yet. **If the chick looks older than the diary says, enter its days by hand:** undo the find, and use `--on FIRST..LAST`.
+A chick that you found may have hatched on any day since its egg was last seen whole. But the diary assumes that it was no quicker than its species or its pair has shown, and refuses a find if the egg wasn't due yet. **If the chick looks older than the diary says, enter its days by hand:** undo the find, and use `--on FIRST..LAST`. Days before the egg was last recorded whole, by its `egg`, an `unhatched` or a visit, are cut, and the receipt then ends:
+
+    Days before 2026-12-15 don't count, since the egg was recorded whole then. If that's wrong, undo that entry.
+
+That happens if you overlooked the chick. Undo the `unhatched`, and the days come back. For a visit or an `egg`, undo the hatching first, and enter it again afterward.
 
 If you can't tell which egg hatched, name the oldest. To teach the diary a pair's timing, record the sitting, and enter `unhatched` each day that eggs are due.
 

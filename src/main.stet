@@ -102,6 +102,13 @@ fn Session.record<E>(
     receipt += "Visit again by {next.deadline}.\n"
   }
 
+  if change.entry is :hatch(id, given)
+      and change.diary.nest(id.nest).egg(id.egg).fate is :hatched(chick)
+      and given.first < chick.hatched.first {
+    receipt += "Days before {chick.hatched.first} don't count, since the egg was recorded whole "
+      + "then. If that's wrong, undo that entry.\n"
+  }
+
   // The diary records any pairing, but a close one shouldn't pass unnoticed.
   if change.entry is :nest(_, pair, _) {
     receipt += pair_report.comparison(change.diary, pair.father, pair.mother)
