@@ -908,6 +908,36 @@ test "a receipt shows all the hatch days that were given, or ends by saying whic
   })
 }
 
+// Starts with seven entries, the last of which is a hatching that's ten days too early.
+fn with_mistyped_hatching(scene: fn()) {
+  with_nest("2026-12-10", () => {
+    enter(["egg 1 --on 2026-12-12", "egg 1 --on 2026-12-13", "hatch 1 1 --on 2026-12-14"])
+    scene()
+  })
+}
+
+test "a find is dated afresh when a mistake before it is undone" with scenarios {
+  with_mistyped_hatching(() => {
+    enter(["hatch 1 2 --found --on 2026-12-25", "undo 7", "hatch 1 1 --on 2026-12-24"])
+    expect output_of("today --on 2026-12-25") == """
+      Nothing to check on 2026-12-25.
+
+      Coming up:
+        nest 1 (JV-1 x JV-2), chick 1: too young to band; band fits 2026-12-29..2026-12-31
+        nest 1 (JV-1 x JV-2), chick 2: too young to band; band fits 2026-12-30..2026-12-31 (may fit 2026-12-29..2027-01-01)
+
+      """
+  })
+}
+
+test "an entry isn't undone if a found chick wasn't due without it" with scenarios {
+  with_mistyped_hatching(() => {
+    enter(["hatch 1 2 --found --on 2026-12-20"])
+    expect_needed_by(7, 8)
+    enter(["undo 8", "undo 7"])
+  })
+}
+
 test "today asks for a visit from its deadline, and for bands once one may fit" with scenarios {
   with_one_egg(() => {
     enter([first_visit])
