@@ -1,5 +1,5 @@
-import ./days { Span }
-import ./entries { EggId }
+import ./days { Span, Wait }
+import ./entries { EggId, Timings }
 import ./family { Facts }
 import ./fixtures { band, between, day, egg_id, on, pair, shama, shama_timings, species_name }
 import ./nests { Chick, Loss, Nest, Visit }
@@ -345,7 +345,16 @@ test "undoing a visit leaves the diary as if it had never been entered" (turns: 
 }
 
 // These are typed in any order, and each has a date of its own.
-type Record = sit | hatch(Few, doubt: UpToTwo) | find(Few) | count_chicks(Few) | lose(Few)
+type Record =
+  | sit
+  | hatch(Few, doubt: UpToTwo)
+  | find(Few)
+  | count_chicks(Few)
+  | lose(Few)
+  | band(Few)
+  | look
+  | set_incubation
+
 type LateDay = Int where 9 <= it <= 14
 
 fn Record.entry(self, nest: Number, date: Int) -> Entry {
@@ -356,7 +365,20 @@ fn Record.entry(self, nest: Number, date: Int) -> Entry {
     :count_chicks(chicks) =>
       :visit(nest, Visit { day: day(date), eggs: 2 - chicks, chicks, lost: 0 })
     :lose(egg) => :loss(egg_id(nest, egg), Loss { day: day(date) })
+    :band(egg) => :band(egg_id(nest, egg), band("C{nest}{egg}"), day(date))
+    :look => :unhatched(nest, day(date))
+    :set_incubation =>
+      :species(shama(), Timings { ..shama_timings, incubation: Wait { least: date, most: 15 } })
   }
+}
+
+fn two_clutches() -> Journal {
+  var journal = two_empty_nests()
+  for nest in 1..=2 {
+    for egg in 1..=2 { expect journal.accepts(:egg(egg_id(nest, egg), on(0))) }
+  }
+
+  journal
 }
 
 fn hatched_before_sitting(nest: Nest) -> Bool {
@@ -366,13 +388,9 @@ fn hatched_before_sitting(nest: Nest) -> Bool {
 
 // The pair's timing would leave such a chick out, however early it was.
 test "no entry or undo leaves a chick that hatched before its hen sat" (
-  records: [(Few, Record, LateDay); 10],
+  records: [(Few, Record, LateDay); 16],
 ) {
-  var journal = two_empty_nests()
-  for nest in 1..=2 {
-    for egg in 1..=2 { expect journal.accepts(:egg(egg_id(nest, egg), on(0))) }
-  }
-
+  var journal = two_clutches()
   for (nest, record, date) in records {
     entry = record.entry(nest, date)
     var unchecked = journal.replay(), is_possible = true
@@ -388,5 +406,36 @@ test "no entry or undo leaves a chick that hatched before its hen sat" (
     var undone = copy journal
     change = undone.undo(number) catch _ { continue }
     expect not change.diary.nests.any((_, nest) => hatched_before_sitting(nest))
+  }
+}
+
+// Enters it as its command does, which works out a find's days from the diary.
+fn Journal.accepts_typed(edit self, entry: Entry) -> Bool {
+  :found(id, days) = entry else return @accepts(entry)
+  due = windows.days_until_found(@replay(), id, days.last) catch _ { return false }
+  @accepts(:found(id, due))
+}
+
+test "an undo leaves the diary as if the others had been typed without that entry" (
+  records: [(Few, Record, LateDay); 14],
+) {
+  var journal = two_clutches()
+  for (nest, record, date) in records { _ = journal.accepts_typed(record.entry(nest, date)) }
+
+  for at, line in journal.lines {
+    var without = Journal { lines: copy journal.lines[..at] }, is_possible = true
+    for later in journal.lines[at + 1..] {
+      if not without.accepts_typed(later.entry) { is_possible = false }
+    }
+
+    var undone = copy journal
+    change = undone.undo(at + 1) catch _ {
+      // These only bear on dates, so nothing else can hold up their undo.
+      if line.entry is :species(_, _) | :sitting(_, _) { expect not is_possible }
+      continue
+    }
+
+    expect is_possible
+    expect change.diary == without.replay()
   }
 }
