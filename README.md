@@ -102,6 +102,8 @@ A bird can be rebanded more than once, and while it's nesting. It's refused if n
 
 An entry can be undone unless a later one depends on it. So to correct a hatching, first undo that nest's later `unhatched` entries, and enter them again afterward.
 
+A found chick is dated by the entries that stand before its find, so undoing a mistake among them dates it afresh. That's refused if the chick then wouldn't have been due, or would have been lost or banded before it hatched. Later timings for its species can widen its days, but never narrow them. So if you found a chick while the incubation was mistyped, correct the `species`, and then undo the find and enter it again.
+
 An undone visit is as if you'd never entered it: later visits keep their counts, and take over its eggs and chicks. That's refused if they can't, or if the nest has a later `egg`, `unhatched`, `hatch`, `loss` or `band`. Nor can an `egg`, `hatch`, `loss` or `band` be undone ahead of a later visit to its nest.
 
 The exit code is 1 if a command is refused or the diary can't be read or saved, 2 for a wrong command line, and 3 if only the output was lost.

@@ -3,7 +3,7 @@
 import ./days { Day }
 import ./diary { Diary }
 import ./entries { Entry }
-import ./nests { Nest, NestError }
+import ./nests { Loss, Nest, NestError }
 
 // Fails if the entry contradicts another, in a diary that it has just been applied to.
 pub fn check(diary: Diary, entry: Entry) {
@@ -23,8 +23,25 @@ pub fn check(diary: Diary, entry: Entry) {
         fail NestError.too_early(:sitting, since)
       }
     }
+    :loss(_, _) | :band(_, _, _) => {
+      if hatching_after(diary, entry) is some(first) { fail NestError.too_early(:hatched, first) }
+    }
     else => {}  // A visit can't be dated before any of its nest's records.
   }
+}
+
+// Whether an entry that stands in the diary finds, loses or bands a chick that couldn't be there
+// yet.
+pub fn is_premature(diary: Diary, entry: Entry) -> Bool {
+  if entry is :found(id, _) { return diary.found_early.has(id) }
+  hatching_after(diary, entry) is not none
+}
+
+// The chick's first possible day, if the entry loses or bands it before that.
+fn hatching_after(diary: Diary, entry: Entry) -> Day? {
+  :loss(id, Loss { day, .. }) | :band(id, _, day) = entry else return none
+  :hatched(chick) = (try (try diary.nests.get(id.nest)).eggs.get(id.egg)).fate else return none
+  if day < chick.hatched.first { chick.hatched.first } else { none }
 }
 
 fn check_sitting(nest: Nest, day: Day) {

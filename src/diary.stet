@@ -1,5 +1,5 @@
 // What the diary's entries add up to: its species, its nests and its family tree.
-import ./days { Day, Span, Wait }
+import ./days { Day, Span, Wait, later_of }
 import ./entries { EggId, Entry, Limit, Timings }
 import ./family { Facts, Family, FamilyError }
 import ./names { Band, SpeciesName }
@@ -19,6 +19,9 @@ pub type Diary {
 
   // Each find looks at its pair's nests, and a replay would be slow if it had to search for them.
   pub readonly nests_by_pair: Map<Pair, List<Number>> = Map(),
+
+  // The eggs whose saved finds aren't due by the entries that stand before them.
+  pub readonly found_early: Set<EggId> = Set(),
 }
   // Each nest is listed under its pair.
   claim every number, nest in @nests {
@@ -74,8 +77,8 @@ spec fn is_truthful(
     }
     :unhatched(nest, seen) if nest == id.nest and egg.fate is :incubating(_) => seen <= day
     :hatch(named, days) if named == id => days.first <= day <= days.last
-    :found(named, days) if named == id => day <= days.last
-      and (days.first <= day or day.number - egg.laid.first.number >= incubation.least)
+    :found(named, days) if named == id =>
+      day <= days.last and day.number - egg.laid.first.number >= incubation.least
     :loss(named, _) if named == id => egg.fate is :hatched(_)
     else => true
   }
@@ -239,7 +242,7 @@ pub fn Diary.apply(edit self, entry: Entry) {
     :sitting(number, day) => @change_nest(number, nest => nest.start_sitting(day))
     :unhatched(number, day) => @change_nest(number, nest => nest.see_unhatched(day))
     :hatch(id, days) => @change_nest(id.nest, nest => nest.hatch(id.egg, days))
-    :found(id, days) => @change_nest(id.nest, nest => nest.hatch(id.egg, days, was_found: true))
+    :found(id, days) => @enter_find(id, days)
     :loss(id, loss) => @change_nest(id.nest, nest => nest.lose(id.egg, loss))
     :band(id, band, day) => @band_chick(id, band, day)
     :close(number, day) => @change_nest(number, nest => nest.close(day))
@@ -319,6 +322,32 @@ fn Diary.open_nest(edit self, number: Number, pair: Pair, day: Day) {
 
   @nests[number] = Nest.new(pair, species, day)
   @nests_by_pair.get_or_insert(pair, []).push(number)
+}
+
+// A find is dated on each replay, as a visit's are, so that it owes nothing to an undone entry.
+fn Diary.enter_find(edit self, id: EggId, saved: Span) {
+  // The chick has every day since its egg was both due and last seen whole, and no other. It only
+  // goes by its saved days if it wasn't due.
+  claim if succeeds {
+    (old @nests).get(id.nest) is some(home)
+      and home.eggs.get(id.egg) is some(Egg { laid, fate: :incubating(whole) })
+      and egg_at(@nests, id) is some(Egg { fate: :hatched(chick), .. })
+      and {
+        due = laid.first.plus(windows.timing(old self, home).possible.least)
+        if due <= saved.last {
+          chick.hatched.first == later_of(due, whole) and @found_early == old @found_early
+        } else {
+          chick.hatched.first == later_of(saved.first, whole) and @found_early.has(id)
+        }
+      }
+  }
+
+  days = windows.days_until_found(self, id, saved.last) catch FoundEarly(_) {
+    @found_early.add(id)
+    saved
+  }
+
+  @change_nest(id.nest, nest => nest.hatch(id.egg, days, was_found: true))
 }
 
 // Whether the nests are the same, but for one's eggs and visits.

@@ -3,7 +3,7 @@
 // That also means that making one of those stricter can make old files unreadable.
 import json { Json }
 import ./clashes { Clash }
-import ./contradictions
+import ./contradictions { is_premature }
 import ./days { Day }
 import ./diary { Diary }
 import ./entries { EggId, Entry }
@@ -127,16 +127,27 @@ pub fn Journal.undo(edit self, number: Number) -> Change {
   }
 
   reopened = reopened_egg(line.entry, diary)
+  premature = @first_made_premature(after, diary)
   for at, later in @lines {
     if at < number or later.is_undone { continue }
     if (reopened is some(id) and would_affect(later.entry, id))
-        or builds_on(later.entry, line.entry) {
+        or builds_on(later.entry, line.entry)
+        or premature == later.entry {
       fail JournalError.needed_by(at + 1)
     }
   }
 
   self = after
   Change { number, entry: line.entry, diary }
+}
+
+// The first entry that an undo would leave too early for its chick, given the journal and the diary
+// after it. One that an earlier version left so holds up no undo.
+fn Journal.first_made_premature(self, after: Journal, diary: Diary) -> Entry? {
+  premature = after.lines.filter(line => not line.is_undone and is_premature(diary, line.entry))
+  if premature.is_empty() { return none }
+  before = @replay() catch _ { return none }  // This undo mends a damaged diary.
+  premature.first_where(line => not is_premature(before, line.entry))?.entry
 }
 
 // The egg whose incubation the entry had ended, given the diary without that entry.

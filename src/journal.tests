@@ -185,7 +185,7 @@ test "whatever is undone, the other entries keep the meaning that they had" (ste
 
   var standing = List<Said>()
   for at, step in steps {
-    today = at + 1
+    today = at + 11  // Every egg is due, so no find depends on an earlier hatching.
     if entry_for(step, standing, today) is some((entry, meaning)) {
       standing.push(Said { entry: journal.add(day(today), _ => entry).number, day: today, meaning })
     } else if step is :undo(back) and back < standing.size {

@@ -938,6 +938,51 @@ test "an entry isn't undone if a found chick wasn't due without it" with scenari
   })
 }
 
+// Strikes out the mistyped hatching, as an earlier version's undo did whatever came after it.
+fn strike_out_mistake() {
+  saved = read_file("songbird-diary.json") else panic("there's a diary")
+  (start, some(rest)) = saved.cut_text("2026-12-14") else panic("it has the mistake")
+  (middle, some(end)) = rest.cut_text("false") else panic("the mistake stands")
+  write_file("songbird-diary.json", "{start}2026-12-14{middle}true{end}")
+}
+
+test "a saved find that isn't due keeps its days, and holds up no undo" with scenarios {
+  with_mistyped_hatching(() => {
+    enter(["hatch 1 2 --found --on 2026-12-20"])
+    strike_out_mistake()
+    enter(["undo 5"])
+    expect output_of("nests 1").contains("egg 2: laid 2026-12-13, hatched 2026-12-13..2026-12-20")
+  })
+}
+
+test "a found chick's loss or band may be before its new days only if it's saved so"
+    with scenarios {
+  (command, shown) = each(("loss 1 2", "chick lost 2026-12-20"), ("band 1 2 C", "banded C"))
+  with_mistyped_hatching(() => {
+    enter(["hatch 1 2 --found --on 2026-12-25", "{command} --on 2026-12-20"])
+    expect_needed_by(7, 9)
+
+    strike_out_mistake()
+    expect output_of("nests 1").contains("hatched 2026-12-24..2026-12-25, {shown}\n")
+    enter(["undo 5", "undo 9"])
+    for date in ["2026-12-12", "2026-12-23"] {
+      expect_refused("{command} --on {date}", "that's before the chick hatched (2026-12-24)")
+    }
+
+    enter(["{command} --on 2026-12-24"])
+  })
+}
+
+test "later timings never narrow a find, until it's entered again" with scenarios {
+  mending: List<Str> = each(["undo 6"], ["undo 7", "hatch 1 1 --found --on 2026-12-16"])
+  with_one_egg(() => {
+    enter([add_species.replace("11-15", "1-15"), "hatch 1 1 --found --on 2026-12-16", add_species])
+    expect output_of("nests 1").contains("hatched 2026-12-04..2026-12-16")
+    enter(mending)
+    expect output_of("nests 1").contains("hatched 2026-12-14..2026-12-16")
+  })
+}
+
 test "today asks for a visit from its deadline, and for bands once one may fit" with scenarios {
   with_one_egg(() => {
     enter([first_visit])

@@ -391,11 +391,15 @@ pub fn Nest.reband(edit self, from: Band, to: Band) {
   }
 }
 
-// Fails unless the egg's chick is alive, has no band, and may have hatched by this day.
+// Fails unless the egg's chick is alive, has no band, and may have hatched by this day. A found
+// chick's first day can be later than it was when the entry was saved, so that's left to
+// contradictions.check.
 pub fn Nest.unbanded_chick(self, number: Number, day: Day) -> Chick {
   :hatched(chick) = @egg(number).fate else fail NestError.no_chick(number)
   match chick.state {
-    :unbanded => check_not_before(day, :hatched, chick.hatched.first)
+    :unbanded => if day < (chick.found_after else chick.hatched.first) {
+      fail NestError.too_early(:hatched, chick.hatched.first)
+    }
     :banded(band) => fail NestError.already_banded(band)
     :lost(_) => fail NestError.no_chick(number)
   }
