@@ -983,6 +983,17 @@ test "later timings never narrow a find, until it's entered again" with scenario
   })
 }
 
+test "an egg isn't undone ahead of a later sighting, so correcting it loses none" with scenarios {
+  with_nest("2026-12-01", () => {
+    enter(["egg 1 --on 2026-12-02", "egg 1 --on 2026-12-04", "unhatched 1 --on 2026-12-17"])
+    expect_needed_by(6, 7)
+
+    enter(["undo 7", "undo 6", "egg 1 --on 2026-12-03", "unhatched 1 --on 2026-12-17"])
+    expect output_of("hatch 1 2 --found --on 2026-12-18")
+      .contains("hatched 2026-12-17..2026-12-18, band fits 2026-12-23..2026-12-24")
+  })
+}
+
 test "today asks for a visit from its deadline, and for bands once one may fit" with scenarios {
   with_one_egg(() => {
     enter([first_visit])
