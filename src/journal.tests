@@ -2,7 +2,7 @@ import ./days { Span, Wait }
 import ./entries { EggId, Timings }
 import ./family { Facts }
 import ./fixtures { band, between, day, egg_id, on, pair, shama, shama_timings, species_name }
-import ./nests { Chick, Loss, Nest, Visit }
+import ./nests { Chick, Egg, Loss, Nest, Visit }
 import ./windows
 
 // A journal with the male M and the female F, and then these entries.
@@ -437,5 +437,34 @@ test "an undo leaves the diary as if the others had been typed without that entr
 
     expect is_possible
     expect change.diary == without.replay()
+  }
+}
+
+// When each egg was last seen whole, or what became of it. A find that's entered again is dated by
+// more entries, so its first day is left out.
+fn egg_records(diary: Diary) -> List<Egg> {
+  [egg_id(1, 1), egg_id(1, 2), egg_id(2, 1), egg_id(2, 2)].map(id => {
+    egg = diary.nest(id.nest).egg(id.egg)
+    :hatched(chick) = egg.fate else return egg
+    seen = chick.found_after else return egg
+    Egg { ..egg, fate: :hatched(Chick { ..chick, hatched: Span { ..chick.hatched, first: seen } }) }
+  })
+}
+
+test "undoing a record of an egg and entering it again loses nothing that's known of any egg" (
+  records: [(Few, Record, LateDay); 6],
+) {
+  var journal = two_clutches()
+  for (nest, record, date) in records { _ = journal.accepts_typed(record.entry(nest, date)) }
+
+  for at, line in journal.lines {
+    if line.entry is not :egg(_, _) | :hatch(_, _) | :found(_, _) | :loss(_, _) | :band(_, _, _) {
+      continue
+    }
+
+    var corrected = copy journal
+    _ = corrected.undo(at + 1) catch _ { continue }
+    expect corrected.accepts(line.entry)
+    expect egg_records(corrected.replay()) == egg_records(journal.replay())
   }
 }
