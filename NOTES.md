@@ -35,7 +35,7 @@ None.
 - A bird in the family tree keeps the hatch days that it had when it was banded, unless `update` changes them or an earlier entry is undone.
 - A hatching that the log shows as "hatched on" keeps those days from when its egg was last recorded whole, even if an earlier version saved it for a plain `hatch` or a `--found`. An egg counts as whole on its first laying day, so the receipt also warns of days before that.
 - A chick hatches at age 0. One that dies still counts as a hatched egg.
-- A hatching, or an egg's loss, can't be undone ahead of a later `unhatched` in its nest, which would then count for that egg too. Nor can a hatching ahead of its chick's loss.
+- An `egg`, a hatching or an egg's loss can't be undone ahead of a later `unhatched` in its nest, whatever their dates. Nor can a hatching ahead of its chick's loss.
 - A visit's new eggs take the lowest free numbers. If an earlier version saved the visit, they're also dated no earlier than the newest egg's first laying day, even if that egg has hatched or failed.
 - A visit's extra chicks are found one at a time, from the oldest incubating egg, so an early one can make the next one due. Its lost eggs are the newest that are left. Age goes by first laying day, then by number.
 - A nest can be visited more than once in a day. Later entries of other kinds aren't checked against a visit's counts, but an egg that it saw whole can't have hatched or failed before it.

@@ -43,7 +43,7 @@ A chick that you found may have hatched on any day since its egg was last seen w
 
 That happens if you overlooked the chick. Undo the `unhatched`, and the days come back. For a visit or an `egg`, undo the hatching first, and enter it again afterward.
 
-If you can't tell which egg hatched, name the oldest. To teach the diary a pair's timing, record the sitting, and enter `unhatched` each day that eggs are due.
+If you can't tell which egg hatched, name the oldest. To teach the diary a pair's timing, record the sitting, and enter `unhatched` each day that eggs are due. An `unhatched` counts only for the eggs that are incubating when you enter it, whatever its date. So enter it after the eggs that you saw, and before their hatchings.
 
     songbird band 1 1 JV-3 --on 2027-01-06        # the chick joins the family tree
     songbird loss 1 2 --why infertile --on 2027-01-06
@@ -100,7 +100,7 @@ A bird can be rebanded more than once, and while it's nesting. It's refused if n
     songbird log
     songbird undo 14
 
-An entry can be undone unless a later one depends on it. So to correct a hatching, first undo that nest's later `unhatched` entries, and enter them again afterward.
+An entry can be undone unless a later one depends on it. So to correct an egg or a hatching, first undo that nest's later `unhatched` entries, and enter them again afterward.
 
 A found chick is dated by the entries that stand before its find, so undoing a mistake among them dates it afresh. That's refused if the chick then wouldn't have been due, or would have been lost or banded before it hatched. Later timings for its species can widen its days, but never narrow them. So if you found a chick while the incubation was mistyped, correct the `species`, and then undo the find and enter it again.
 

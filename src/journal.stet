@@ -164,11 +164,13 @@ fn would_affect(later: Entry, id: EggId) -> Bool {
 }
 
 // A visit counts whatever its nest holds, and the other entries mean the eggs that it left. So
-// either could still be accepted without the other, but would be about different eggs.
+// either could still be accepted without the other, but would be about different eggs. Nor would a
+// sighting count for an egg that's undone and entered again.
 fn builds_on(later: Entry, earlier: Entry) -> Bool {
   later.nest_number() == earlier.nest_number() and match (earlier, later) {
     (:visit(_, _), _) => names_an_egg(later) or later is :unhatched(_, _)
     (_, :visit(_, _)) => names_an_egg(earlier)
+    (:egg(_, _), :unhatched(_, _)) => true
     else => false
   }
 }
