@@ -1,9 +1,9 @@
 #!/bin/sh
 # Runs the commands on a lifetime's diary: 30 generations, each with 100 nests of 4 banded chicks.
-# It's kept first egg by egg, then by visits, and last with every bird rebanded before it goes.
+# It's kept first egg by egg, then by finds, then by visits, and last with every bird rebanded before it goes.
 set -eu
 
-# Prints the diary, as kept egg by egg or by visits. A second argument adds the rebands.
+# Prints the diary, as kept by eggs, finds or visits. A second argument adds the rebands.
 write_diary() {
   awk -v kept_by="$1" -v with_rebands="${2:-}" '
 function entry(kind, values) {
@@ -31,9 +31,9 @@ BEGIN {
       for (egg = 1; egg <= 4; egg++) {
         id = "{`nest`:" nest ",`egg`:" egg "}"
         bird = 4 * cage + egg - 1
-        if (kept_by == "eggs") {
+        if (kept_by != "visits") {
           entry("egg", id "," date(year, "03-0" egg))
-          entry("hatch", id "," date(year, "03-16"))
+          entry(kept_by == "finds" ? "found" : "hatch", id "," date(year, "03-16"))
         }
         entry("band", id "," band(year, bird) "," date(year, "03-22"))
         entry("update", band(year, bird) "," sex(bird))
@@ -73,6 +73,17 @@ expect_text '66403. (undone)' log
 expect_text 'NEW added' bird NEW shama --hatched 2021-03-16 --father 2020-0 --mother 2020-5
 expect_text '2005-0 updated' update 2005-0 --hatched 2005-03-15
 expect_text '2020-0 gone' gone 2020-0
+
+write_diary finds > songbird-diary.json
+expect_text 'hatched 2020-03-15..2020-03-16, banded 2020-399' nests 3000
+expect_text 'nest 3001 opened' nest 2020-0 2020-5 --on 2021-03-01
+expect_text 'egg 1 laid' egg 3001 --on 2021-03-02
+expect_text 'egg 2 laid' egg 3001 --on 2021-03-03
+expect_text 'sitting since 2021-03-03' sitting 3001 --on 2021-03-03
+expect_text 'Days before 2021-03-02' hatch 3001 1 --on 2021-03-01..2021-03-05
+expect_text 'hatched 2021-03-03..2021-03-16' hatch 3001 2 --found --on 2021-03-16
+expect_text 'Undid entry 66406' undo 66406
+expect_text 'hatched 2021-03-14..2021-03-16' nests 3001
 
 write_diary visits > songbird-diary.json
 expect_text 'Nothing to check' today
