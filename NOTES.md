@@ -37,7 +37,7 @@ None.
 - A chick hatches at age 0. One that dies still counts as a hatched egg.
 - An `egg`, a hatching or an egg's loss can't be undone ahead of a later `unhatched` in its nest, whatever their dates. Nor can a hatching ahead of its chick's loss.
 - A visit's new eggs take the lowest free numbers. If an earlier version saved the visit, they're also dated no earlier than the newest egg's first laying day, even if that egg has hatched or failed.
-- A visit's extra chicks are found one at a time, from the oldest incubating egg, so an early one can make the next one due. Its lost eggs are the newest that are left. Age goes by first laying day, then by number.
+- A visit's extra chicks are found one at a time, from the oldest incubating egg, so an early one can make the next one due. The oldest may be one of the visit's new eggs, whose chick rule 12 doesn't cover. Its lost eggs are the newest that are left. Age goes by first laying day, then by number.
 - A nest can be visited more than once in a day. Later entries of other kinds aren't checked against a visit's counts, but an egg that it saw whole can't have hatched or failed before it.
 - Every find, by `hatch` or by a visit, is dated by the entries that stand before it. So undoing an earlier `species`, `sitting` or early hatching dates it afresh, even if its chick is banded. That's refused if the chick then wasn't due, or was lost or banded before its first day. If an earlier version left such a loss or band, it stands beside the new days. Neither that nor a saved find that isn't due holds up an undo.
 - A visit can't be undone ahead of a later `egg`, `unhatched`, `hatch`, `loss` or `band` in its nest, nor if a later visit or `close` would be refused without it. An `egg`, `hatch`, `loss` or `band` can't be undone ahead of a later visit to its nest.

@@ -75,7 +75,7 @@ Anything more than the nest had is a new egg, laid on any day since the nest's p
 
 **Counts can't show one chick replacing another.** If one dies and another hatches between visits, it looks as if an egg is missing, and `--lost` would give the new chick the dead one's age. So enter the death with `loss` before the visit.
 
-`today` says when to visit each nest that has incubating eggs, however you keep it: "visit by DATE", then "VISIT today" from that date, and "VISIT NOW with bands" once an unseen chick may be old enough. Visit when told, and each recorded egg's chick has a day when its band surely fits. That needs the eggs to keep to their species' timing, and bands to fit at more than one age. The day is promised only while the pair's earliest possible day stays as it was when the deadline was given. If the diary then learns that the pair may be quicker, a find's days widen, and you're still asked to try the band on every day that it may fit.
+`today` says when to visit each nest that has incubating eggs, however you keep it: "visit by DATE", then "VISIT today" from that date, and "VISIT NOW with bands" once an unseen chick may be old enough. Visit when told, and each recorded egg's chick has a day when its band surely fits. That needs the eggs to keep to their species' timing, and bands to fit at more than one age. A chick that's put down to an egg that the same visit first counts may have no such day, so count the whole clutch before it's due. The day is promised only while the pair's earliest possible day stays as it was when the deadline was given. If the diary then learns that the pair may be quicker, a find's days widen, and you're still asked to try the band on every day that it may fit.
 
 ## Choosing pairs
     songbird update JV-3 --sex male
@@ -124,22 +124,26 @@ Two jobs that every rule relies on are only tested:
 - reading your command, passing it to the right entry or report, and printing the result
 - going through your saved entries in order, so that each report has your latest limit, timings, `update`s and `unhatched`s, and nothing that you've undone
 
-**Banding (1, 8)**
+**Banding (1, 8, 15)**
 
-An egg's earliest day is the first that its species could hatch, or sooner if one of its pair's eggs has surely been quicker. A hatching that's dated before its nest's `sitting` doesn't count toward that.
+An egg's earliest day is the first that its species could hatch, or sooner if one of its pair's eggs has surely been quicker. A hatching that's dated before its nest's `sitting`, as an older diary may have, doesn't count toward that.
 - Proved: once an egg is on record, no true entry rules out the day that it really hatched. For a find, that assumes that it didn't hatch before its earliest day. For a visit, it also assumes that each chick and loss was put down to the right egg.
 - Proved: `hatch` enters the chick as found, unless you give its days by `--on` without `--found`.
+- Proved: the function that dates a find by `hatch` starts it on the later of its egg's last sighting and its earliest day, going by the diary as it stood before that entry. Only a find that isn't due by that diary goes by its saved days.
+- Proved: the check on a new `sitting` or `hatch` refuses it just when it has a chick hatch before its hen sat. That the check is made, and that no other entry or undo leaves such a chick, are only tested.
 - Proved: the day's checks ask for a band on every day that a living, unbanded chick could be the right age, and warn you on any day that could be its last. They include each incubating egg from its earliest day.
 - Proved: the report has a line for each check that's due, ahead of "Coming up".
 - Only tested: that you aren't told to band on other days, the dates printed beside a check, and how the likely days narrow. One test follows chicks with known hatch days through random visits to their bands.
-- Only tested: that the order in which you enter hatchings makes no difference to the checks, that an undo leaves the other entries meaning what they did, and that a chick's days are no wider than they need be. A found chick's can stay too wide after you correct a mistake (see REVIEWS.md).
+- Only tested: that the order in which you enter hatchings makes no difference to the checks, that an undo leaves the other entries meaning what they did, and that a chick's days are no wider than they need be.
+- Only tested: the warning that your hatch days were cut, that correcting an egg loses no sighting, and that an undone entry leaves no trace in a find. One test compares each undo with a diary that never had the entry.
 
-**Visits (11, 12)**
+**Visits (11, 12, 14)**
 - Proved: after a visit, the nest has just the whole eggs and unbanded chicks that you counted, and just as many more failed eggs as you said were lost.
+- Proved: a visit adds its new eggs as laid from the nest's previous visit, or else its opening, unless it's marked as saved by an earlier version. That just those visits are marked is only tested.
 - Proved: each nest with an incubating egg has a "visit by" date, which is after the first day that one could hatch. The day's checks always include that visit, and it's due from that date.
 - Proved: on that date, a new chick is no older than the band ages' spread (2 days for 5-7), unless bands fit at only one age. That goes by the pair's timing as it was when the date was given.
-- Only tested: which visits are refused, which eggs are new, hatched or lost, and their dates, all compared with entering them by hand. So are the deadline's exact day, printing it, and that an undone visit leaves no trace.
-- Only tested: rule 12 as a whole. One test follows real eggs through a keeper who only counts them and visits when told, and checks that each chick's days hold its real one, whichever egg it was put down to.
+- Only tested: which visits are refused, which eggs are new, hatched or lost, and their other dates, all compared with entering them by hand. So are the deadline's exact day, printing it, and that an undone visit leaves no trace.
+- Only tested: rule 12 as a whole. One test follows real eggs through a keeper who only counts them and visits when told, and checks that each chick's days hold its real one, whichever egg it was put down to. Another does that for a keeper who also enters some eggs by hand.
 
 **Eggs and bands (2, 3)**
 - Proved: each egg is counted under its own fate, and the counts add up to those laid. Short of an undo, no egg disappears or has two endings. A closed nest has none incubating.
@@ -169,7 +173,7 @@ An egg's earliest day is the first that its species could hatch, or sooner if on
 **Your records (7, 10)**
 - Proved: an accepted entry is added at the end of the log, and a refused one changes nothing. Only `undo` strikes one out, and only the one that you named. No entry is erased or rewritten, and no undo leaves an entry without one that it needs, such as a hatching without its egg.
 - Proved: the diary that the reports read has every bird, nest, egg, hatching, loss, band and closing that you haven't undone, and the day of each such visit. A band that you replaced is there as the one that its bird wears now. The compiler checks that only one function writes files.
-- Only tested: that older diaries still open, even with clashes, and saving and loading, with power cuts and two commands at once.
+- Only tested: that older diaries still open with the same eggs hatched, lost and banded, even with clashes, and saving and loading, with power cuts and two commands at once.
 
 That no bird is its own ancestor is checked as the program runs.
 

@@ -1,4 +1,5 @@
 # Reviews
+Bugs 1, 2 and 4 below are fixed, and so are the second review's first two questions. The owner settled the other questions as the program stands. Bug 3 is still there.
 
 ## 2027-01-08, of 7f5e664
 Tried on the built program, with nothing wrong found:
