@@ -20,9 +20,9 @@ fn with_empty_folder(scene: fn()) {
 }
 
 // Starts with three entries: a species, the male M and the female F.
-fn with_pair(scene: fn()) {
+fn with_pair(scene: fn(), male_options: Str = "") {
   with_empty_folder(() => {
-    enter([add_species, "bird M shama --sex male", "bird F shama --sex female"])
+    enter([add_species, "bird M shama --sex male {male_options}", "bird F shama --sex female"])
     scene()
   })
 }
@@ -111,14 +111,8 @@ test "the keeper can choose the diary's file" with scenarios {
   })
 }
 
-// Starts with three entries: a species, the male JV-1, and the female JV-2, whose age is unknown.
-fn with_dated_male(scene: fn()) {
-  with_empty_folder(() => {
-    enter([add_species, "bird JV-1 shama --sex male --hatched 2025-03-01"])
-    enter(["bird JV-2 shama --sex female"])
-    scene()
-  })
-}
+// The female's age stays unknown.
+fn with_dated_male(scene: fn()) { with_pair(scene, male_options: "--hatched 2025-03-01") }
 
 fn expect_refused(command: Str, message: Str) {
   before = read_file("songbird-diary.json")
@@ -129,49 +123,49 @@ fn expect_refused(command: Str, message: Str) {
 test "a bird has no offspring, nest or going from before it hatched" with scenarios {
   with_dated_male(() => {
     expect_refused(
-      "bird JV-3 shama --sex female --hatched 2024-06-01 --father JV-1",
-      "JV-3 (hatched 2024-06-01) must be younger than its parent JV-1 (hatched 2025-03-01)",
+      "bird C shama --sex female --hatched 2024-06-01 --father M",
+      "C (hatched 2024-06-01) must be younger than its parent M (hatched 2025-03-01)",
     )
     expect_refused(
-      "nest JV-1 JV-2 --on 2024-01-01",
-      "nest 1 can't be opened (2024-01-01) before JV-1 hatched (2025-03-01)",
+      "nest M F --on 2024-01-01",
+      "nest 1 can't be opened (2024-01-01) before M hatched (2025-03-01)",
     )
     expect_refused(
-      "nest JV-1 JV-2 --on 2025-02-28",
-      "nest 1 can't be opened (2025-02-28) before JV-1 hatched (2025-03-01)",
+      "nest M F --on 2025-02-28",
+      "nest 1 can't be opened (2025-02-28) before M hatched (2025-03-01)",
     )
     expect_refused(
-      "gone JV-1 --on 2023-01-01",
-      "JV-1 can't be gone (2023-01-01) before it hatched (2025-03-01)",
+      "gone M --on 2023-01-01",
+      "M can't be gone (2023-01-01) before it hatched (2025-03-01)",
     )
 
-    expect output_of("bird JV-3 shama --hatched 2025-01-01..2025-03-02 --father JV-1")
-      == "Entry 4: shama JV-3 added, hatched on 2025-01-01..2025-03-02, father JV-1\n"
-    enter(["nest JV-1 JV-2 --on 2025-03-01", "gone JV-1 --on 2025-03-01"])
+    expect output_of("bird C shama --hatched 2025-01-01..2025-03-02 --father M")
+      == "Entry 4: shama C added, hatched on 2025-01-01..2025-03-02, father M\n"
+    enter(["nest M F --on 2025-03-01", "gone M --on 2025-03-01"])
   })
 }
 
 test "a clash is refused when its earlier event is entered second" with scenarios {
   with_dated_male(() => {
-    enter(["nest JV-1 JV-2 --on 2026-12-20"])
+    enter(["nest M F --on 2026-12-20"])
     expect_refused(
-      "gone JV-2 --on 2026-01-05",
-      "JV-2 can't be gone (2026-01-05) before its nest 1 was opened (2026-12-20)",
+      "gone F --on 2026-01-05",
+      "F can't be gone (2026-01-05) before its nest 1 was opened (2026-12-20)",
     )
     expect_refused(
-      "update JV-1 --hatched 2026-12-21",
-      "nest 1 can't be opened (2026-12-20) before JV-1 hatched (2026-12-21)",
+      "update M --hatched 2026-12-21",
+      "nest 1 can't be opened (2026-12-20) before M hatched (2026-12-21)",
     )
 
-    enter(["bird JV-3 shama --hatched 2026-06-01 --mother JV-2", "gone JV-3 --on 2026-08-01"])
+    enter(["bird C shama --hatched 2026-06-01 --mother F", "gone C --on 2026-08-01"])
     expect_refused(
-      "update JV-2 --hatched 2026-06-01..2026-06-30",
-      "JV-3 (hatched 2026-06-01) must be younger than its parent "
-        + "JV-2 (hatched 2026-06-01..2026-06-30)",
+      "update F --hatched 2026-06-01..2026-06-30",
+      "C (hatched 2026-06-01) must be younger than its parent "
+        + "F (hatched 2026-06-01..2026-06-30)",
     )
     expect_refused(
-      "update JV-3 --hatched 2026-08-02",
-      "JV-3 can't be gone (2026-08-01) before it hatched (2026-08-02)",
+      "update C --hatched 2026-08-02",
+      "C can't be gone (2026-08-01) before it hatched (2026-08-02)",
     )
   })
 }
@@ -179,45 +173,45 @@ test "a clash is refused when its earlier event is entered second" with scenario
 test "the facts in one update are judged together" with scenarios {
   with_dated_male(() => {
     enter(["bird OLD shama --sex male --hatched 2020-01-01"])
-    enter(["bird JV-3 shama --hatched 2026-06-01 --father JV-1"])
+    enter(["bird C shama --hatched 2026-06-01 --father M"])
     expect_refused(
-      "update JV-3 --hatched 2024-06-01",
-      "JV-3 (hatched 2024-06-01) must be younger than its parent JV-1 (hatched 2025-03-01)",
+      "update C --hatched 2024-06-01",
+      "C (hatched 2024-06-01) must be younger than its parent M (hatched 2025-03-01)",
     )
     expect_refused(
-      "update JV-3 --hatched 2020-01-01 --father OLD",
-      "JV-3 (hatched 2020-01-01) must be younger than its parent OLD (hatched 2020-01-01)",
+      "update C --hatched 2020-01-01 --father OLD",
+      "C (hatched 2020-01-01) must be younger than its parent OLD (hatched 2020-01-01)",
     )
 
-    enter(["update JV-3 --hatched 2024-06-01 --father OLD"])
+    enter(["update C --hatched 2024-06-01 --father OLD"])
     expect_refused(
-      "update JV-3 --father JV-1",
-      "JV-3 (hatched 2024-06-01) must be younger than its parent JV-1 (hatched 2025-03-01)",
+      "update C --father M",
+      "C (hatched 2024-06-01) must be younger than its parent M (hatched 2025-03-01)",
     )
-    enter(["update JV-3 --hatched 2026-06-01 --father JV-1"])
+    enter(["update C --hatched 2026-06-01 --father M"])
   })
 }
 
 test "a saved diary with a clash opens, and takes other entries and a correction" with scenarios {
   with_dated_male(() => {
-    enter(["bird JV-3 shama --hatched 2026-06-01 --father JV-1"])
+    enter(["bird C shama --hatched 2026-06-01 --father M"])
     saved = read_file("songbird-diary.json") else panic("there's a diary")
     write_file("songbird-diary.json", saved.replace("2026-06-01", "2024-06-01"))
 
-    expect output_of("birds").contains("JV-3  shama    unknown  2024-06-01  JV-1 ")
-    expect output_of("update JV-3 --sex female") == "Entry 5: JV-3 updated, female\n"
-    expect output_of("update JV-3 --hatched 2026-06-01")
-      == "Entry 6: JV-3 updated, hatched on 2026-06-01\n"
+    expect output_of("birds").contains("C     shama    unknown  2024-06-01  M ")
+    expect output_of("update C --sex female") == "Entry 5: C updated, female\n"
+    expect output_of("update C --hatched 2026-06-01")
+      == "Entry 6: C updated, hatched on 2026-06-01\n"
 
     // An undo may bring the clash back.
-    enter(["undo 6", "update JV-3 --mother JV-2", "nest JV-1 JV-3", "gone JV-3"])
+    enter(["undo 6", "update C --mother F", "nest M C", "gone C"])
   })
 }
 
 test "a chick is banded even if its days clash with its parent's" with scenarios {
   with_dated_male(() => {
-    for command in ["nest JV-1 JV-2", "egg 1", "hatch 1 1"] { enter(["{command} --on 2025-03-01"]) }
-    enter(["band 1 1 JV-3"])
+    for command in ["nest M F", "egg 1", "hatch 1 1"] { enter(["{command} --on 2025-03-01"]) }
+    enter(["band 1 1 C"])
   })
 }
 
@@ -577,9 +571,8 @@ test "a chick is followed from its true hatch day to its band, whenever the keep
 
 // Starts with four entries, the last of which opens nest 1.
 fn with_nest(opened: Str, scene: fn()) {
-  with_empty_folder(() => {
-    enter([add_species, "bird JV-1 shama --sex male", "bird JV-2 shama --sex female"])
-    enter(["nest JV-1 JV-2 --on {opened}"])
+  with_pair(() => {
+    enter(["nest M F --on {opened}"])
     scene()
   })
 }
@@ -599,7 +592,7 @@ test "a visit's counts become new eggs, chicks and losses" with scenarios {
   with_one_egg(() => {
     expect output_of(first_visit) == """
       Entry 6: nest 1 visited on 2026-12-05: eggs 3, chicks 0
-      Nest 1: shama JV-1 x JV-2, open since 2026-12-01
+      Nest 1: shama M x F, open since 2026-12-01
         3 laid: 3 incubating, 0 failed, 0 hatched
         egg 1: laid 2026-12-03, incubating, due 2026-12-14..2026-12-20
         egg 2: laid 2026-12-01..2026-12-05, incubating, due 2026-12-12..2026-12-20
@@ -611,7 +604,7 @@ test "a visit's counts become new eggs, chicks and losses" with scenarios {
 
     expect output_of(second_visit) == """
       Entry 7: nest 1 visited on 2026-12-16: eggs 1, chicks 1, lost 1
-      Nest 1: shama JV-1 x JV-2, open since 2026-12-01
+      Nest 1: shama M x F, open since 2026-12-01
         3 laid: 1 incubating, 1 failed, 1 hatched
         egg 1: laid 2026-12-03, failed 2026-12-16
         egg 2: laid 2026-12-01..2026-12-05, hatched 2026-12-12..2026-12-16, band may fit 2026-12-17..2026-12-23
@@ -628,7 +621,7 @@ test "a visit's new eggs may be older than an egg that's on record" with scenari
     enter(["egg 1 --on 2026-12-05"])
     expect output_of("visit 1 --eggs 4 --on 2026-12-05") == """
       Entry 6: nest 1 visited on 2026-12-05: eggs 4, chicks 0
-      Nest 1: shama JV-1 x JV-2, open since 2026-12-01
+      Nest 1: shama M x F, open since 2026-12-01
         4 laid: 4 incubating, 0 failed, 0 hatched
         egg 1: laid 2026-12-05, incubating, due 2026-12-16..2026-12-20
         egg 2: laid 2026-12-01..2026-12-05, incubating, due 2026-12-12..2026-12-20
@@ -654,14 +647,14 @@ test "visits that an earlier version saved have the same eggs hatched and lost" 
     add_saved([
       `{"visit":[1,{"day":"2026-12-05","eggs":2,"chicks":0,"lost":0}]}`,
       `{"visit":[1,{"day":"2026-12-16","eggs":0,"chicks":1,"lost":1}]}`,
-      `{"band":[{"nest":1,"egg":1},"JV-3","2026-12-21"]}`,
+      `{"band":[{"nest":1,"egg":1},"C","2026-12-21"]}`,
       `{"sitting":[1,"2026-12-22"]}`,
     ])
 
     nest = """
-      Nest 1: shama JV-1 x JV-2, sitting since 2026-12-22
+      Nest 1: shama M x F, sitting since 2026-12-22
         2 laid: 0 incubating, 1 failed, 1 hatched
-        egg 1: laid 2026-12-03, hatched 2026-12-14..2026-12-16, banded JV-3
+        egg 1: laid 2026-12-03, hatched 2026-12-14..2026-12-16, banded C
         egg 2: laid 2026-12-03..2026-12-05, failed 2026-12-16
 
       """
@@ -751,7 +744,7 @@ test "a later visit takes over the eggs of one that's undone" with scenarios {
     enter([first_visit, second_visit])
     expect output_of("undo 6") == "Undid entry 6: nest 1 visited on 2026-12-05: eggs 3, chicks 0\n"
     expect output_of("nests 1") == """
-      Nest 1: shama JV-1 x JV-2, open since 2026-12-01
+      Nest 1: shama M x F, open since 2026-12-01
         3 laid: 1 incubating, 1 failed, 1 hatched
         egg 1: laid 2026-12-03, failed 2026-12-16
         egg 2: laid 2026-12-01..2026-12-16, hatched 2026-12-12..2026-12-16, band may fit 2026-12-17..2026-12-23
@@ -811,7 +804,7 @@ test "a record of an egg isn't undone ahead of a later visit to its nest" with s
 
 test "a visit holds up no other undo, and no other entry holds up its undo" with scenarios {
   with_one_egg(() => {
-    enter(["unhatched 1 --on 2026-12-04", "sitting 1 --on 2026-12-04", "nest JV-1 JV-2", "egg 2"])
+    enter(["unhatched 1 --on 2026-12-04", "sitting 1 --on 2026-12-04", "nest M F", "egg 2"])
     enter([first_visit, "undo 6", "undo 7", "undo 9"])
     enter(["sitting 1", "egg 2", "unhatched 2", "undo 10"])
   })
@@ -826,8 +819,8 @@ test "an entry isn't undone if a visit's chick wasn't due without it" with scena
 
 test "a hen doesn't start sitting after her chick has hatched" with scenarios {
   with_nest("2026-11-01", () => {
-    enter(["egg 1 --on 2026-11-02", "hatch 1 1 --on 2026-11-10", "band 1 1 JV-3 --on 2026-11-16"])
-    enter(["nest JV-1 JV-2 --on 2026-12-10", "egg 2 --on 2026-12-12"])
+    enter(["egg 1 --on 2026-11-02", "hatch 1 1 --on 2026-11-10", "band 1 1 C --on 2026-11-16"])
+    enter(["nest M F --on 2026-12-10", "egg 2 --on 2026-12-12"])
     expect_refused("sitting 1 --on 2026-12-12", "that's after chick 1 had hatched (2026-11-10)")
 
     enter(["hatch 2 1 --found --on 2026-12-25"])
@@ -865,7 +858,7 @@ test "the receipt says so when the keeper's hatch days are cut" with scenarios {
     enter(["egg 1 --on 2026-12-02", "unhatched 1 --on 2026-12-15"])
     expect output_of("hatch 1 1 --on 2026-12-12..2026-12-15") == """
       Entry 7: nest 1: egg 1 hatched on 2026-12-12..2026-12-15
-      Nest 1: shama JV-1 x JV-2, open since 2026-12-01
+      Nest 1: shama M x F, open since 2026-12-01
         1 laid: 0 incubating, 0 failed, 1 hatched
         egg 1: laid 2026-12-02, hatched 2026-12-15, band fits 2026-12-20..2026-12-22
       Days before 2026-12-15 don't count, since the egg was recorded whole then. If that's wrong, undo that entry.
@@ -923,8 +916,8 @@ test "a find is dated afresh when a mistake before it is undone" with scenarios 
       Nothing to check on 2026-12-25.
 
       Coming up:
-        nest 1 (JV-1 x JV-2), chick 1: too young to band; band fits 2026-12-29..2026-12-31
-        nest 1 (JV-1 x JV-2), chick 2: too young to band; band fits 2026-12-30..2026-12-31 (may fit 2026-12-29..2027-01-01)
+        nest 1 (M x F), chick 1: too young to band; band fits 2026-12-29..2026-12-31
+        nest 1 (M x F), chick 2: too young to band; band fits 2026-12-30..2026-12-31 (may fit 2026-12-29..2027-01-01)
 
       """
   })
@@ -999,30 +992,30 @@ test "today asks for a visit from its deadline, and for bands once one may fit" 
     enter([first_visit])
     expect output_of("today --on 2026-12-16") == """
       Checks for 2026-12-16:
-        nest 1 (JV-1 x JV-2): VISIT today, so that any chick's age is known
-        nest 1 (JV-1 x JV-2), egg 1: look for a chick; due 2026-12-14..2026-12-20
-        nest 1 (JV-1 x JV-2), egg 2: look for a chick; due 2026-12-12..2026-12-20
-        nest 1 (JV-1 x JV-2), egg 3: look for a chick; due 2026-12-12..2026-12-20
+        nest 1 (M x F): VISIT today, so that any chick's age is known
+        nest 1 (M x F), egg 1: look for a chick; due 2026-12-14..2026-12-20
+        nest 1 (M x F), egg 2: look for a chick; due 2026-12-12..2026-12-20
+        nest 1 (M x F), egg 3: look for a chick; due 2026-12-12..2026-12-20
 
       """
 
     enter([second_visit])
     expect output_of("today --on 2026-12-21") == """
       Checks for 2026-12-21:
-        nest 1 (JV-1 x JV-2), chick 2: BAND NOW, tomorrow may be too late; band may fit 2026-12-17..2026-12-23
-        nest 1 (JV-1 x JV-2): VISIT NOW with bands: an unseen chick may be old enough
-        nest 1 (JV-1 x JV-2), egg 3: overdue: candle it, or record its hatching or loss; due 2026-12-16..2026-12-20
+        nest 1 (M x F), chick 2: BAND NOW, tomorrow may be too late; band may fit 2026-12-17..2026-12-23
+        nest 1 (M x F): VISIT NOW with bands: an unseen chick may be old enough
+        nest 1 (M x F), egg 3: overdue: candle it, or record its hatching or loss; due 2026-12-16..2026-12-20
 
       """
 
     enter(["undo 6"])
     expect output_of("today --on 2026-12-16") == """
       Checks for 2026-12-16:
-        nest 1 (JV-1 x JV-2), egg 3: look for a chick; due 2026-12-16..2026-12-31
+        nest 1 (M x F), egg 3: look for a chick; due 2026-12-16..2026-12-31
 
       Coming up:
-        nest 1 (JV-1 x JV-2): visit by 2026-12-18
-        nest 1 (JV-1 x JV-2), chick 2: too young to band; band may fit 2026-12-17..2026-12-23
+        nest 1 (M x F): visit by 2026-12-18
+        nest 1 (M x F), chick 2: too young to band; band may fit 2026-12-17..2026-12-23
 
       """
   })
@@ -1136,20 +1129,19 @@ test "every line of a tree ends in unknown" with scenarios {
   })
 }
 
-// Starts with eight entries, in which JV-1 and JV-2 have raised JV-3.
+// Starts with eight entries, in which M and F have raised C.
 fn with_raised_chick(scene: fn()) {
-  with_empty_folder(() => {
-    enter([add_species, "bird JV-1 shama --sex male", "bird JV-2 shama --sex female"])
-    enter(["nest JV-1 JV-2 --on 2026-10-20", "egg 1 --on 2026-10-22", "hatch 1 1 --on 2026-10-31"])
-    enter(["band 1 1 JV-3 --on 2026-11-06", "close 1 --on 2026-11-20"])
+  with_nest("2026-10-20", () => {
+    enter(["egg 1 --on 2026-10-22", "hatch 1 1 --on 2026-10-31"])
+    enter(["band 1 1 C --on 2026-11-06", "close 1 --on 2026-11-20"])
     scene()
   })
 }
 
 test "a rebanded bird keeps its rest, its chick and its pair's timing" with scenarios {
   with_raised_chick(() => {
-    expect output_of("reband jv-1 'jv 9' --on 2026-12-05")
-      == "Entry 9: JV-1 rebanded JV-9 on 2026-12-05\n"
+    expect output_of("reband m 'jv 9' --on 2026-12-05")
+      == "Entry 9: M rebanded JV-9 on 2026-12-05\n"
     expect output_of("pairs --on 2026-12-04") == """
       Pairs for 2026-12-04, with a relatedness limit of 12.5%
 
@@ -1158,35 +1150,35 @@ test "a rebanded bird keeps its rest, its chick and its pair's timing" with scen
 
       shama, left out:
         JV-9: resting, ready on 2026-12-20
-        JV-2: resting, ready on 2026-12-20
-        JV-3: young, adult on 2027-08-27
+        F: resting, ready on 2026-12-20
+        C: young, adult on 2027-08-27
 
       """
 
-    expect output_of("tree JV-3") == """
-      JV-3 (shama)
+    expect output_of("tree C") == """
+      C (shama)
         father: JV-9
           father: unknown
           mother: unknown
-        mother: JV-2
+        mother: F
           father: unknown
           mother: unknown
 
       """
 
-    expect_refused("nest JV-1 JV-2 --on 2026-12-21", "no bird wears band JV-1")
-    expect output_of("nest JV-9 JV-2 --on 2026-12-21") == """
-      Entry 10: nest 2 opened for JV-9 x JV-2 on 2026-12-21
-      Nest 2: shama JV-9 x JV-2, open since 2026-12-21
+    expect_refused("nest M F --on 2026-12-21", "no bird wears band M")
+    expect output_of("nest JV-9 F --on 2026-12-21") == """
+      Entry 10: nest 2 opened for JV-9 x F on 2026-12-21
+      Nest 2: shama JV-9 x F, open since 2026-12-21
         0 laid: 0 incubating, 0 failed, 0 hatched
-      Relatedness of JV-9 and JV-2: unknown (no link on record)
+      Relatedness of JV-9 and F: unknown (no link on record)
       Ancestry: a parent is unknown
 
       """
 
     expect output_of("visit 2 --eggs 1 --on 2026-12-22") == """
       Entry 11: nest 2 visited on 2026-12-22: eggs 1, chicks 0
-      Nest 2: shama JV-9 x JV-2, open since 2026-12-21
+      Nest 2: shama JV-9 x F, open since 2026-12-21
         1 laid: 1 incubating, 0 failed, 0 hatched
         egg 1: laid 2026-12-21..2026-12-22, incubating, due 2027-01-01..2027-01-06 (possible 2026-12-30..2027-01-06)
         Expecting 11-15 days of incubation, from the species' timing.
@@ -1197,15 +1189,15 @@ test "a rebanded bird keeps its rest, its chick and its pair's timing" with scen
     expect_needed_by(9, 10)
     expect output_of("log") == """
       1. shama hatches in 11-15 days, is banded at 5-7, rests for 30 and is adult at 300
-      2. shama JV-1 added, male
-      3. shama JV-2 added, female
-      4. nest 1 opened for JV-1 x JV-2 on 2026-10-20
+      2. shama M added, male
+      3. shama F added, female
+      4. nest 1 opened for M x F on 2026-10-20
       5. nest 1: egg 1 laid on 2026-10-22
       6. nest 1: egg 1 hatched on 2026-10-31
-      7. nest 1: chick 1 banded JV-3 on 2026-11-06
+      7. nest 1: chick 1 banded C on 2026-11-06
       8. nest 1 closed on 2026-11-20
-      9. JV-1 rebanded JV-9 on 2026-12-05
-      10. nest 2 opened for JV-9 x JV-2 on 2026-12-21
+      9. M rebanded JV-9 on 2026-12-05
+      10. nest 2 opened for JV-9 x F on 2026-12-21
       11. nest 2 visited on 2026-12-22: eggs 1, chicks 0
 
       """
@@ -1214,19 +1206,19 @@ test "a rebanded bird keeps its rest, its chick and its pair's timing" with scen
 
 test "a reband needs a bird that's here, and a band that none has worn" with scenarios {
   with_raised_chick(() => {
-    enter(["gone JV-3 --on 2027-01-10"])
+    enter(["gone C --on 2027-01-10", "bird JV-1 shama"])
     expect_refused("reband JV-8 JV-9", "no bird wears band JV-8")
-    expect_refused("reband JV-3 JV-9 --on 2027-01-01", "JV-3 has been gone since 2027-01-10")
-    expect_refused("reband JV-1 JV-9 --on 2027-01-21", "2027-01-21 is in the future")
-    for taken in 1..=3 {
-      expect_refused("reband JV-1 'jv {taken}'", "band JV-{taken} already belongs to a bird")
+    expect_refused("reband C JV-9 --on 2027-01-01", "C has been gone since 2027-01-10")
+    expect_refused("reband M JV-9 --on 2027-01-21", "2027-01-21 is in the future")
+    for (typed, taken) in [("m", "M"), ("f", "F"), ("c", "C"), ("'jv 1'", "JV-1")] {
+      expect_refused("reband M {typed}", "band {taken} already belongs to a bird")
     }
   })
 }
 
 test "a reband is of today unless it says otherwise, and no date is too early" with scenarios {
   with_raised_chick(() => {
-    expect output_of("reband JV-3 A") == "Entry 9: JV-3 rebanded A on 2027-01-20\n"
+    expect output_of("reband C A") == "Entry 9: C rebanded A on 2027-01-20\n"
     expect output_of("reband A B --on 1999-01-01") == "Entry 10: A rebanded B on 1999-01-01\n"
     expect output_of("--help").contains("reband OLD NEW")
   })
