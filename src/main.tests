@@ -37,13 +37,7 @@ fn enter(commands: [Str]) {
   for command in commands { _ = output_of(command) }
 }
 
-fn refusal(message: Str) -> CommandResult {
-  CommandResult { exit_code: 1, stderr: "songbird: {message}\n" }
-}
-
-fn no_diary() -> CommandResult {
-  refusal("there's no diary at songbird-diary.json; the species command starts one")
-}
+const no_diary = "there's no diary at songbird-diary.json; the species command starts one"
 
 test "entries are saved, listed and undone" with scenarios {
   with_pair(() => {
@@ -66,9 +60,9 @@ test "entries are saved, listed and undone" with scenarios {
 test "a refused command says why, and changes nothing" with scenarios {
   with_pair(() => {
     before = read_file("songbird-diary.json")
-    expect run_command("bird m shama") == refusal("band M already belongs to a bird")
-    expect run_command("gone M --on 9999-01-01") == refusal("9999-01-01 is in the future")
-    expect run_command("undo 1") == refusal("entry 2 depends on that one, so undo it first")
+    expect_refused("bird m shama", "band M already belongs to a bird")
+    expect_refused("gone M --on 9999-01-01", "9999-01-01 is in the future")
+    expect_needed_by(1, 2)
     for wrong in ["limit 101", "limit -1", "undo 0", "gone M --on 2020-02-30"] {
       expect run_command(wrong).exit_code == 2
     }
@@ -79,7 +73,7 @@ test "a refused command says why, and changes nothing" with scenarios {
 
 test "a missing or damaged diary is never taken for an empty one" with scenarios {
   with_empty_folder(() => {
-    expect run_command("log") == no_diary()
+    expect_refused("log", no_diary)
 
     write_file("songbird-diary.json", `{"lines": [`)
     expect run_command(add_species).stderr.starts_with("songbird: the diary can't be read: ")
@@ -89,8 +83,8 @@ test "a missing or damaged diary is never taken for an empty one" with scenarios
 
 test "setting the limit in the wrong folder doesn't start a second diary" with scenarios {
   with_empty_folder(() => {
-    expect run_command("limit 6.25") == no_diary()
-    expect run_command("today") == no_diary()
+    expect_refused("limit 6.25", no_diary)
+    expect_refused("today", no_diary)
   })
 }
 
@@ -116,7 +110,7 @@ fn with_dated_male(scene: fn()) { with_pair(scene, male_options: "--hatched 2025
 
 fn expect_refused(command: Str, message: Str) {
   before = read_file("songbird-diary.json")
-  expect run_command(command) == refusal(message)
+  expect run_command(command) == CommandResult { exit_code: 1, stderr: "songbird: {message}\n" }
   expect read_file("songbird-diary.json") == before
 }
 
@@ -194,10 +188,7 @@ test "the facts in one update are judged together" with scenarios {
 
 test "a saved diary with a clash opens, and takes other entries and a correction" with scenarios {
   with_dated_male(() => {
-    enter(["bird C shama --hatched 2026-06-01 --father M"])
-    saved = read_file("songbird-diary.json") else panic("there's a diary")
-    write_file("songbird-diary.json", saved.replace("2026-06-01", "2024-06-01"))
-
+    add_saved([`{"bird":["C","shama",{"hatched":"2024-06-01","father":"M"}]}`])
     expect output_of("birds").contains("C     shama    unknown  2024-06-01  M ")
     expect output_of("update C --sex female") == "Entry 5: C updated, female\n"
     expect output_of("update C --hatched 2026-06-01")
@@ -257,8 +248,10 @@ test "a nest is followed from its eggs to a banded bird" with scenarios {
 test "a found chick's age is bounded by the records, and never guessed" with scenarios {
   with_pair(() => {
     lay_three_eggs()
-    expect run_command("hatch 1 1 --found --on 2027-01-12")
-      == refusal("that egg wasn't due yet, so say when it may have hatched, with --on FIRST..LAST")
+    expect_refused(
+      "hatch 1 1 --found --on 2027-01-12",
+      "that egg wasn't due yet, so say when it may have hatched, with --on FIRST..LAST",
+    )
     expect run_command("hatch 1 1 --found --on 2027-01-15..2027-01-16").exit_code == 2
     expect output_of("hatch 1 1 --found")
       .contains("hatched 2027-01-13..2027-01-20, band may fit 2027-01-18..2027-01-27")
@@ -301,7 +294,7 @@ test "a plain hatch has the same entry, output and refusals as --found" with sce
     lay_three_eggs()
     move_to_dawn("2027-01-14")
     enter(["loss 1 2"])
-    before = read_file("songbird-diary.json") else panic("there's a diary")
+    before = saved_diary()
     as_found = (run_command("hatch {egg} --found"), read_file("songbird-diary.json"))
     expect as_found.0.exit_code == if egg == "1 1" { 0 } else { 1 }
 
@@ -355,8 +348,10 @@ test "a find allows for a pair whose eggs hatch sooner than their species'" with
   with_pair(() => {
     lay_three_eggs()
     enter(["hatch 1 3 --on 2027-01-14", "unhatched 1 --on 2027-01-15"])
-    expect run_command("hatch 1 2 --found --on 2027-01-14")
-      == refusal("that's before the egg was last recorded unhatched (2027-01-15)")
+    expect_refused(
+      "hatch 1 2 --found --on 2027-01-14",
+      "that's before the egg was last recorded unhatched (2027-01-15)",
+    )
     enter(["hatch 1 2 --found --on 2027-01-15", "undo 10"])
     expect output_of("nests 1").contains("laid 2027-01-03, hatched 2027-01-12..2027-01-15")
   })
@@ -388,7 +383,7 @@ test "undoing a hatching can't make a later sighting count for its egg" with sce
   with_pair(() => {
     lay_three_eggs()
     enter(["hatch 1 1 --on 2027-01-16", "unhatched 1 --on 2027-01-18"])
-    expect run_command("undo 9") == refusal("entry 10 depends on that one, so undo it first")
+    expect_needed_by(9, 10)
 
     enter(["undo 10", "undo 9", "hatch 1 1 --on 2027-01-15..2027-01-18"])
     expect output_of("today").contains("chick 1: TRY THE BAND")
@@ -399,7 +394,7 @@ test "undoing a hatching can't turn a lost chick into a failed egg" with scenari
   with_pair(() => {
     lay_three_eggs()
     enter(["hatch 1 1 --on 2027-01-16", "loss 1 1 --why fell"])
-    expect run_command("undo 9") == refusal("entry 10 depends on that one, so undo it first")
+    expect_needed_by(9, 10)
   })
 }
 
@@ -635,11 +630,17 @@ test "a visit's new eggs may be older than an egg that's on record" with scenari
 }
 
 // Adds entries to the diary's file as an earlier version saved them, whatever is refused today.
-fn add_saved(entries: [Str]) {
-  saved = read_file("songbird-diary.json") else panic("there's a diary")
-  var text = copy saved.cut_last(']').0
-  for entry in entries { text += `,{"entry":` + entry + `,"is_undone":false}` }
+fn add_saved(entries: [Str], is_undone: Bool = false) {
+  var text = copy saved_diary().cut_last(']').0
+  for entry in entries {
+    text += `,{"entry":` + entry + `,"is_undone":` + "{is_undone}}"
+  }
+
   write_file("songbird-diary.json", text + "]}")
+}
+
+fn saved_diary() -> Text {
+  read_file("songbird-diary.json") else panic("there's a diary")
 }
 
 test "visits that an earlier version saved have the same eggs hatched and lost" with scenarios {
@@ -734,8 +735,10 @@ test "a visit's early chick can make the next one due, as a find does" with scen
 test "later entries aren't checked against a visit's counts" with scenarios {
   with_one_egg(() => {
     enter([first_visit, second_visit, "egg 1 --on 2026-12-04", "loss 1 2 --on 2026-12-15"])
-    expect run_command("hatch 1 3 --on 2026-12-15")
-      == refusal("that's before the egg was last recorded unhatched (2026-12-16)")
+    expect_refused(
+      "hatch 1 3 --on 2026-12-15",
+      "that's before the egg was last recorded unhatched (2026-12-16)",
+    )
   })
 }
 
@@ -901,10 +904,18 @@ test "a receipt shows all the hatch days that were given, or ends by saying whic
   })
 }
 
+// Starts with six entries, the last two of which are eggs in nest 1.
+fn with_two_eggs(scene: fn()) {
+  with_nest("2026-12-10", () => {
+    enter(["egg 1 --on 2026-12-12", "egg 1 --on 2026-12-13"])
+    scene()
+  })
+}
+
 // Starts with seven entries, the last of which is a hatching that's ten days too early.
 fn with_mistyped_hatching(scene: fn()) {
-  with_nest("2026-12-10", () => {
-    enter(["egg 1 --on 2026-12-12", "egg 1 --on 2026-12-13", "hatch 1 1 --on 2026-12-14"])
+  with_two_eggs(() => {
+    enter(["hatch 1 1 --on 2026-12-14"])
     scene()
   })
 }
@@ -926,23 +937,32 @@ test "a find is dated afresh when a mistake before it is undone" with scenarios 
 test "an entry isn't undone if a found chick wasn't due without it" with scenarios {
   with_mistyped_hatching(() => {
     enter(["hatch 1 2 --found --on 2026-12-20"])
+    expect saved_diary().contains(`"2026-12-13..2026-12-20"`)
     expect_needed_by(7, 8)
     enter(["undo 8", "undo 7"])
   })
 }
 
-// Strikes out the mistyped hatching, as an earlier version's undo did whatever came after it.
-fn strike_out_mistake() {
-  saved = read_file("songbird-diary.json") else panic("there's a diary")
-  (start, some(rest)) = saved.cut_text("2026-12-14") else panic("it has the mistake")
-  (middle, some(end)) = rest.cut_text("false") else panic("the mistake stands")
-  write_file("songbird-diary.json", "{start}2026-12-14{middle}true{end}")
+test "an entry isn't undone if a found chick would be lost or banded before it hatched"
+    with scenarios {
+  command = each("loss 1 2", "band 1 2 C")
+  with_mistyped_hatching(() => {
+    enter(["hatch 1 2 --found --on 2026-12-25", "{command} --on 2026-12-20"])
+    expect_needed_by(7, 9)
+  })
+}
+
+// An earlier version would undo the mistyped hatching, whatever came after it.
+fn with_hatching_struck_out(scene: fn()) {
+  with_two_eggs(() => {
+    add_saved([`{"hatch":[{"nest":1,"egg":1},"2026-12-14"]}`], is_undone: true)
+    scene()
+  })
 }
 
 test "a saved find that isn't due keeps its days, and holds up no undo" with scenarios {
-  with_mistyped_hatching(() => {
-    enter(["hatch 1 2 --found --on 2026-12-20"])
-    strike_out_mistake()
+  with_hatching_struck_out(() => {
+    add_saved([`{"found":[{"nest":1,"egg":2},"2026-12-13..2026-12-20"]}`])
     enter(["undo 5"])
     expect output_of("nests 1").contains("egg 2: laid 2026-12-13, hatched 2026-12-13..2026-12-20")
   })
@@ -950,12 +970,13 @@ test "a saved find that isn't due keeps its days, and holds up no undo" with sce
 
 test "a found chick's loss or band may be before its new days only if it's saved so"
     with scenarios {
-  (command, shown) = each(("loss 1 2", "chick lost 2026-12-20"), ("band 1 2 C", "banded C"))
-  with_mistyped_hatching(() => {
-    enter(["hatch 1 2 --found --on 2026-12-25", "{command} --on 2026-12-20"])
-    expect_needed_by(7, 9)
+  (command, saved, shown) = each(
+    ("loss 1 2", `{"loss":[{"nest":1,"egg":2},{"day":"2026-12-20"}]}`, "chick lost 2026-12-20"),
+    ("band 1 2 C", `{"band":[{"nest":1,"egg":2},"C","2026-12-20"]}`, "banded C"),
+  )
 
-    strike_out_mistake()
+  with_hatching_struck_out(() => {
+    add_saved([`{"found":[{"nest":1,"egg":2},"2026-12-13..2026-12-25"]}`, saved])
     expect output_of("nests 1").contains("hatched 2026-12-24..2026-12-25, {shown}\n")
     enter(["undo 5", "undo 9"])
     for date in ["2026-12-12", "2026-12-23"] {
@@ -1072,9 +1093,8 @@ test "pairs are recommended, set apart as unknown, or left out with a reason" wi
       """
 
     expect output_of("pairs --on 2027-02-09 --top 1").contains("and 3 more")
-    expect run_command("pairs --bird Q") == refusal("no bird wears band Q")
-    expect run_command("pairs --species owl")
-      == refusal("there's no species owl; add it with the species command")
+    expect_refused("pairs --bird Q", "no bird wears band Q")
+    expect_refused("pairs --species owl", "there's no species owl; add it with the species command")
   })
 }
 
@@ -1095,7 +1115,7 @@ test "relatedness is a lower bound or unknown, and a close pairing is flagged" w
     expect output_of("related M F")
       == "Relatedness of M and F: unknown (no link on record)\nAncestry: a parent is unknown\n"
     expect output_of("nest A B").contains("A and B: at least 50%, ABOVE the limit of 12.5%")
-    expect run_command("related M Q") == refusal("no bird wears band Q")
+    expect_refused("related M Q", "no bird wears band Q")
   })
 }
 
@@ -1485,7 +1505,7 @@ test "where there's no diary, only the species command starts one, and it says s
 
   with_empty_folder(() => {
     for command in others + Attempt.all.map(attempt => attempt.arguments) {
-      expect run_command(command) == no_diary()
+      expect_refused(command, no_diary)
       expect read_file("songbird-diary.json") is none
     }
 
