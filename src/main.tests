@@ -1,40 +1,11 @@
 // These tests run the real main on a simulated machine.
-import time
 import server/scenarios {
-  CommandResult, check_all_or_nothing, check_concurrent, read_file, run_command, write_file,
+  check_all_or_nothing, check_concurrent, read_file, run_command, write_file,
 }
-
-const add_species = "species shama --incubation 11-15 --band 5-7 --rest 30 --adult 300"
-
-// At dawn in Java, it's still the day before in UTC.
-fn move_to_dawn(date: Str) {
-  dawn = time.parse("{date}T05:30:00+07:00") else panic("that's a time")
-  scenarios.move_clock(dawn - Clock.now())
-}
-
-fn with_empty_folder(scene: fn()) {
-  scenarios.run(main, autostart: false, settings: ["TZ=WIB-7"], () => {
-    move_to_dawn("2027-01-20")
-    scene()
-  })
-}
-
-// Starts with three entries: a species, the male M and the female F.
-fn with_pair(scene: fn(), male_options: Str = "") {
-  with_empty_folder(() => {
-    enter([add_species, "bird M shama --sex male {male_options}", "bird F shama --sex female"])
-    scene()
-  })
-}
-
-fn output_of(command: Str) -> Text {
-  ended = run_command(command)
-  expect (ended.exit_code, ended.stderr) == (0, "")
-  ended.stdout
-}
-
-fn enter(commands: [Str]) {
-  for command in commands { _ = output_of(command) }
+import ./scenes/helpers {
+  add_saved, add_species, enter, expect_needed_by, expect_refused, first_visit, lay_three_eggs,
+  move_to_dawn, output_of, saved_diary, season_day, season_days, second_visit, with_empty_folder,
+  with_nest, with_one_egg, with_pair,
 }
 
 const no_diary = "there's no diary at songbird-diary.json; the species command starts one"
@@ -107,12 +78,6 @@ test "the keeper can choose the diary's file" with scenarios {
 
 // The female's age stays unknown.
 fn with_dated_male(scene: fn()) { with_pair(scene, male_options: "--hatched 2025-03-01") }
-
-fn expect_refused(command: Str, message: Str) {
-  before = read_file("songbird-diary.json")
-  expect run_command(command) == CommandResult { exit_code: 1, stderr: "songbird: {message}\n" }
-  expect read_file("songbird-diary.json") == before
-}
 
 test "a bird has no offspring, nest or going from before it hatched" with scenarios {
   with_dated_male(() => {
@@ -204,11 +169,6 @@ test "a chick is banded even if its days clash with its parent's" with scenarios
     for command in ["nest M F", "egg 1", "hatch 1 1"] { enter(["{command} --on 2025-03-01"]) }
     enter(["band 1 1 C"])
   })
-}
-
-fn lay_three_eggs() {
-  enter(["nest M F --on 2027-01-01", "egg 1 --on 2027-01-02", "egg 1 --on 2027-01-03"])
-  enter(["egg 1 --on 2027-01-04", "sitting 1 --on 2027-01-04"])
 }
 
 test "a nest is followed from its eggs to a banded bird" with scenarios {
@@ -449,14 +409,6 @@ type Visit =
   | gives_days         // new chicks as hatched since his last visit
   | slips              // he enters every egg as whole, then the chicks, and undoes the mistake
 
-fn season_day(number: Int) -> Day {
-  (Day.read("2027-01-10") else panic("that's a date")).plus(number)
-}
-
-fn season_days(first: Int, last: Int) -> Span {
-  Span { first: season_day(first), last: season_day(last) }
-}
-
 type Keeper {
   lives: [Life; 3],
   last_visit: Int = 0,
@@ -564,25 +516,6 @@ test "a chick is followed from its true hatch day to its band, whenever the keep
   with_pair(() => follow_season(lives, visits))
 }
 
-// Starts with four entries, the last of which opens nest 1.
-fn with_nest(opened: Str, scene: fn()) {
-  with_pair(() => {
-    enter(["nest M F --on {opened}"])
-    scene()
-  })
-}
-
-// Starts with five entries, the last of which is an egg in nest 1.
-fn with_one_egg(scene: fn()) {
-  with_nest("2026-12-01", () => {
-    enter(["egg 1 --on 2026-12-03"])
-    scene()
-  })
-}
-
-const first_visit = "visit 1 --eggs 3 --on 2026-12-05"
-const second_visit = "visit 1 --eggs 1 --chicks 1 --lost 1 --on 2026-12-16"
-
 test "a visit's counts become new eggs, chicks and losses" with scenarios {
   with_one_egg(() => {
     expect output_of(first_visit) == """
@@ -627,20 +560,6 @@ test "a visit's new eggs may be older than an egg that's on record" with scenari
 
       """
   })
-}
-
-// Adds entries to the diary's file as an earlier version saved them, whatever is refused today.
-fn add_saved(entries: [Str], is_undone: Bool = false) {
-  var text = copy saved_diary().cut_last(']').0
-  for entry in entries {
-    text += `,{"entry":` + entry + `,"is_undone":` + "{is_undone}}"
-  }
-
-  write_file("songbird-diary.json", text + "]}")
-}
-
-fn saved_diary() -> Text {
-  read_file("songbird-diary.json") else panic("there's a diary")
 }
 
 test "visits that an earlier version saved have the same eggs hatched and lost" with scenarios {
@@ -756,10 +675,6 @@ test "a later visit takes over the eggs of one that's undone" with scenarios {
 
       """
   })
-}
-
-fn expect_needed_by(undone: Int, later: Int) {
-  expect_refused("undo {undone}", "entry {later} depends on that one, so undo it first")
 }
 
 test "a visit isn't undone if a later visit or closing needs its loss" with scenarios {
