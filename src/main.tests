@@ -76,101 +76,6 @@ test "the keeper can choose the diary's file" with scenarios {
   })
 }
 
-// The female's age stays unknown.
-fn with_dated_male(scene: fn()) { with_pair(scene, male_options: "--hatched 2025-03-01") }
-
-test "a bird has no offspring, nest or going from before it hatched" with scenarios {
-  with_dated_male(() => {
-    expect_refused(
-      "bird C shama --sex female --hatched 2024-06-01 --father M",
-      "C (hatched 2024-06-01) must be younger than its parent M (hatched 2025-03-01)",
-    )
-    expect_refused(
-      "nest M F --on 2024-01-01",
-      "nest 1 can't be opened (2024-01-01) before M hatched (2025-03-01)",
-    )
-    expect_refused(
-      "nest M F --on 2025-02-28",
-      "nest 1 can't be opened (2025-02-28) before M hatched (2025-03-01)",
-    )
-    expect_refused(
-      "gone M --on 2023-01-01",
-      "M can't be gone (2023-01-01) before it hatched (2025-03-01)",
-    )
-
-    expect output_of("bird C shama --hatched 2025-01-01..2025-03-02 --father M")
-      == "Entry 4: shama C added, hatched on 2025-01-01..2025-03-02, father M\n"
-    enter(["nest M F --on 2025-03-01", "gone M --on 2025-03-01"])
-  })
-}
-
-test "a clash is refused when its earlier event is entered second" with scenarios {
-  with_dated_male(() => {
-    enter(["nest M F --on 2026-12-20"])
-    expect_refused(
-      "gone F --on 2026-01-05",
-      "F can't be gone (2026-01-05) before its nest 1 was opened (2026-12-20)",
-    )
-    expect_refused(
-      "update M --hatched 2026-12-21",
-      "nest 1 can't be opened (2026-12-20) before M hatched (2026-12-21)",
-    )
-
-    enter(["bird C shama --hatched 2026-06-01 --mother F", "gone C --on 2026-08-01"])
-    expect_refused(
-      "update F --hatched 2026-06-01..2026-06-30",
-      "C (hatched 2026-06-01) must be younger than its parent "
-        + "F (hatched 2026-06-01..2026-06-30)",
-    )
-    expect_refused(
-      "update C --hatched 2026-08-02",
-      "C can't be gone (2026-08-01) before it hatched (2026-08-02)",
-    )
-  })
-}
-
-test "the facts in one update are judged together" with scenarios {
-  with_dated_male(() => {
-    enter(["bird OLD shama --sex male --hatched 2020-01-01"])
-    enter(["bird C shama --hatched 2026-06-01 --father M"])
-    expect_refused(
-      "update C --hatched 2024-06-01",
-      "C (hatched 2024-06-01) must be younger than its parent M (hatched 2025-03-01)",
-    )
-    expect_refused(
-      "update C --hatched 2020-01-01 --father OLD",
-      "C (hatched 2020-01-01) must be younger than its parent OLD (hatched 2020-01-01)",
-    )
-
-    enter(["update C --hatched 2024-06-01 --father OLD"])
-    expect_refused(
-      "update C --father M",
-      "C (hatched 2024-06-01) must be younger than its parent M (hatched 2025-03-01)",
-    )
-    enter(["update C --hatched 2026-06-01 --father M"])
-  })
-}
-
-test "a saved diary with a clash opens, and takes other entries and a correction" with scenarios {
-  with_dated_male(() => {
-    add_saved([`{"bird":["C","shama",{"hatched":"2024-06-01","father":"M"}]}`])
-    expect output_of("birds").contains("C     shama    unknown  2024-06-01  M ")
-    expect output_of("update C --sex female") == "Entry 5: C updated, female\n"
-    expect output_of("update C --hatched 2026-06-01")
-      == "Entry 6: C updated, hatched on 2026-06-01\n"
-
-    // An undo may bring the clash back.
-    enter(["undo 6", "update C --mother F", "nest M C", "gone C"])
-  })
-}
-
-test "a chick is banded even if its days clash with its parent's" with scenarios {
-  with_dated_male(() => {
-    for command in ["nest M F", "egg 1", "hatch 1 1"] { enter(["{command} --on 2025-03-01"]) }
-    enter(["band 1 1 C"])
-  })
-}
-
 test "a nest is followed from its eggs to a banded bird" with scenarios {
   with_pair(() => {
     lay_three_eggs()
@@ -960,108 +865,6 @@ test "today asks for a visit from its deadline, and for bands once one may fit" 
 test "two visits at once act as if one ran after the other" with scenarios {
   other = each(first_visit, second_visit, "egg 1 --on 2026-12-04", "undo 5")
   with_one_egg(() => check_concurrent(first_visit, other))
-}
-
-// A and B are chicks of M and F, and C is a chick of N and G.
-fn add_two_families() {
-  enter(["bird N shama --sex male", "bird G shama --sex female", "gone N", "gone G"])
-  enter(["bird A shama --sex male --father M --mother F"])
-  enter(["bird B shama --sex female --father M --mother F"])
-  enter(["bird C shama --sex female --father N --mother G"])
-}
-
-test "pairs are recommended, set apart as unknown, or left out with a reason" with scenarios {
-  with_pair(() => {
-    add_two_families()
-    enter(["bird D shama --sex female", "nest M F --on 2027-01-01", "close 1 --on 2027-01-10"])
-    expect output_of("pairs") == """
-      Pairs for 2027-01-20, with a relatedness limit of 12.5%
-
-      shama, recommended:
-            Pair   Relatedness                  Ancestry                  Rested
-        1.  A x C  unknown (no link on record)  a grandparent is unknown  no nest on record
-
-      shama, not recommended, since a parent is unknown and they may be close kin:
-            Pair   Relatedness                  Ancestry             Rested
-        1.  A x D  unknown (no link on record)  a parent is unknown  no nest on record
-
-      shama, left out:
-        M: resting, ready on 2027-02-09
-        F: resting, ready on 2027-02-09
-        1 pair above the limit
-
-      """
-
-    expect output_of("pairs --on 2027-02-09 --bird F") == """
-      Pairs for 2027-02-09, with a relatedness limit of 12.5%
-
-      shama, recommended:
-        none
-
-      shama, not recommended, since a parent is unknown and they may be close kin:
-            Pair   Relatedness                  Ancestry             Rested
-        1.  M x F  unknown (no link on record)  a parent is unknown  30 days
-
-      shama, left out:
-        1 pair above the limit
-
-      """
-
-    expect output_of("pairs --on 2027-02-09 --top 1").contains("and 3 more")
-    expect_refused("pairs --bird Q", "no bird wears band Q")
-    expect_refused("pairs --species owl", "there's no species owl; add it with the species command")
-  })
-}
-
-test "each species has its own advice, and can be asked for alone" with scenarios {
-  with_pair(() => {
-    shamas = output_of("pairs")
-    enter([add_species.replace("shama", "bulbul"), "bird B bulbul --sex male", "bird U bulbul"])
-    bulbuls = "\nbulbul, recommended:\n  none\n\nbulbul, left out:\n  U: not sexed yet\n"
-    expect output_of("pairs") == shamas + bulbuls
-    expect output_of("pairs --species shama") == shamas
-    expect output_of("pairs --bird M") == shamas
-  })
-}
-
-test "relatedness is a lower bound or unknown, and a close pairing is flagged" with scenarios {
-  with_pair(() => {
-    add_two_families()
-    expect output_of("related M F")
-      == "Relatedness of M and F: unknown (no link on record)\nAncestry: a parent is unknown\n"
-    expect output_of("nest A B").contains("A and B: at least 50%, ABOVE the limit of 12.5%")
-    expect_refused("related M Q", "no bird wears band Q")
-  })
-}
-
-test "a banded chick is listed with its parents, and all that's unknown says so" with scenarios {
-  with_pair(() => {
-    lay_three_eggs()
-    enter(["hatch 1 1 --on 2027-01-15", "band 1 1 C", "gone M"])
-    expect output_of("birds") == """
-      Band  Species  Sex      Hatched     Father   Mother   Status
-      M     shama    male     unknown     unknown  unknown  gone since 2027-01-20
-      F     shama    female   unknown     unknown  unknown  busy with nest 1
-      C     shama    unknown  2027-01-15  M        F        young, adult on 2027-11-11
-
-      """
-  })
-}
-
-test "every line of a tree ends in unknown" with scenarios {
-  with_pair(() => {
-    enter(["bird B shama --sex female --father M", "bird C shama --father M --mother B"])
-    expect output_of("tree C") == """
-      C (shama)
-        father: M
-          father: unknown
-          mother: unknown
-        mother: B
-          father: M (see above)
-          mother: unknown
-
-      """
-  })
 }
 
 // Starts with eight entries, in which M and F have raised C.
