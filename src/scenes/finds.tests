@@ -95,6 +95,22 @@ test "later timings never narrow a find, until it's entered again" with scenario
   })
 }
 
+test "a found chick isn't lost before its egg was due, and its loss needs its find" with scenarios {
+  with_nest("2026-12-01", () => {
+    enter(["egg 1 --on 2026-12-02", "hatch 1 1 --found --on 2026-12-16"])
+    expect_refused("loss 1 1 --on 2026-12-12", "that's before the chick hatched (2026-12-13)")
+    expect output_of("loss 1 1 --on 2026-12-13 --why cold") == """
+      Entry 7: nest 1: egg 1 lost on 2026-12-13 (cold)
+      Nest 1: shama M x F, open since 2026-12-01
+        1 laid: 0 incubating, 0 failed, 1 hatched
+        egg 1: laid 2026-12-02, hatched 2026-12-13..2026-12-16, chick lost 2026-12-13 (cold)
+
+      """
+
+    expect_needed_by(6, 7)
+  })
+}
+
 // Starts with six entries, the last two of which are eggs in nest 1.
 fn with_two_eggs(scene: fn()) {
   with_nest("2026-12-10", () => {
@@ -137,8 +153,9 @@ test "an entry isn't undone if a found chick wasn't due without it" with scenari
 test "an entry isn't undone if a found chick would be lost or banded before it hatched"
     with scenarios {
   command = each("loss 1 2", "band 1 2 C")
+  date = each("2026-12-20", "2026-12-23")
   with_mistyped_hatching(() => {
-    enter(["hatch 1 2 --found --on 2026-12-25", "{command} --on 2026-12-20"])
+    enter(["hatch 1 2 --found --on 2026-12-25", "{command} --on {date}"])
     expect_needed_by(7, 9)
   })
 }
@@ -156,6 +173,21 @@ test "a saved find that isn't due keeps its days, and holds up no undo" with sce
     add_saved([`{"found":[{"nest":1,"egg":2},"2026-12-13..2026-12-20"]}`])
     enter(["undo 5"])
     expect output_of("nests 1").contains("egg 2: laid 2026-12-13, hatched 2026-12-13..2026-12-20")
+  })
+}
+
+test "a nest closes with a saved find that isn't due" with scenarios {
+  with_hatching_struck_out(() => {
+    add_saved([`{"found":[{"nest":1,"egg":2},"2026-12-13..2026-12-20"]}`])
+    enter(["loss 1 1 --on 2026-12-28"])
+    expect output_of("close 1 --on 2027-01-05") == """
+      Entry 10: nest 1 closed on 2027-01-05
+      Nest 1: shama M x F, 2026-12-10 to 2027-01-05
+        2 laid: 0 incubating, 1 failed, 1 hatched
+        egg 1: laid 2026-12-12, failed 2026-12-28
+        egg 2: laid 2026-12-13, hatched 2026-12-13..2026-12-20, band may fit 2026-12-18..2026-12-27
+
+      """
   })
 }
 

@@ -48,6 +48,22 @@ test "a nest's records are of today unless they say otherwise" with scenarios {
   })
 }
 
+test "a pair's next egg is due by what their last clutch took" with scenarios {
+  with_nest("2026-10-01", () => {
+    enter(["egg 1 --on 2026-10-02", "egg 1 --on 2026-10-03", "egg 1 --on 2026-10-04"])
+    enter(["sitting 1 --on 2026-10-04", "hatch 1 1 --on 2026-10-16", "hatch 1 2 --on 2026-10-16"])
+    enter(["hatch 1 3 --on 2026-10-17", "close 1 --on 2026-11-01", "nest M F --on 2026-12-01"])
+    expect output_of("egg 2 --on 2026-12-03") == """
+      Entry 14: nest 2: egg 1 laid on 2026-12-03
+      Nest 2: shama M x F, open since 2026-12-01
+        1 laid: 1 incubating, 0 failed, 0 hatched
+        egg 1: laid 2026-12-03, incubating, due 2026-12-15..2026-12-16 (possible 2026-12-14..2026-12-18)
+        Expecting 12-13 days of incubation, from 3 of this pair's eggs.
+
+      """
+  })
+}
+
 test "today's checks go by the keeper's own date, with banding first" with scenarios {
   with_pair(() => {
     expect output_of("today") == "Nothing to check on 2027-01-20.\n"

@@ -53,6 +53,47 @@ test "pairs are recommended, set apart as unknown, or left out with a reason" wi
   })
 }
 
+test "first cousins are just within the limit, and siblings are above it" with scenarios {
+  with_pair(() => {
+    enter([
+      "bird SON shama --sex male --father M --mother F",
+      "bird AUNT shama --sex female --father M --mother F",
+      "bird N shama --sex male",
+      "bird G shama --sex female",
+      "bird JV-7 shama --sex male --father SON --mother G",
+      "bird JV-8 shama --sex female --father N --mother AUNT",
+      "bird JV-9 shama --sex female --father SON --mother G",
+      "bird BT-1 shama --sex female",
+    ])
+
+    for ancestor in ["M", "F", "SON", "AUNT", "N", "G"] {
+      enter(["gone {ancestor} --on 2026-06-01"])
+    }
+
+    expect output_of("pairs --on 2026-12-01") == """
+      Pairs for 2026-12-01, with a relatedness limit of 12.5%
+
+      shama, recommended:
+            Pair         Relatedness     Ancestry                  Rested
+        1.  JV-7 x JV-8  at least 12.5%  a grandparent is unknown  no nest on record
+
+      shama, not recommended, since a parent is unknown and they may be close kin:
+            Pair         Relatedness                  Ancestry             Rested
+        1.  JV-7 x BT-1  unknown (no link on record)  a parent is unknown  no nest on record
+
+      shama, left out:
+        1 pair above the limit
+
+      """
+
+    expect output_of("related JV-7 JV-9") == """
+      Relatedness of JV-7 and JV-9: at least 50%, ABOVE the limit of 12.5%
+      Ancestry: a grandparent is unknown
+
+      """
+  })
+}
+
 test "each species has its own advice, and can be asked for alone" with scenarios {
   with_pair(() => {
     shamas = output_of("pairs")
