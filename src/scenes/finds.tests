@@ -111,6 +111,27 @@ test "a found chick isn't lost before its egg was due, and its loss needs its fi
   })
 }
 
+test "a found chick's loss or band goes by its days before they were widened" with scenarios {
+  command = each("loss 1 1", "band 1 1 C")
+  with_one_egg(() => {
+    enter(["hatch 1 1 --found --on 2026-12-16", add_species.replace("11-15", "8-15")])
+    expect output_of("nests 1").contains("hatched 2026-12-11..2026-12-16")
+    expect_refused("{command} --on 2026-12-13", "that's before the chick hatched (2026-12-14)")
+    enter(["{command} --on 2026-12-16"])
+  })
+}
+
+test "no version let a found chick be banded while its egg was whole" with scenarios {
+  too_early = "that's before the chick hatched (2026-12-14)"
+  with_one_egg(() => {
+    enter(["unhatched 1 --on 2026-12-10", "hatch 1 1 --found --on 2026-12-16"])
+    expect_refused("band 1 1 M --on 2026-12-09", too_early)
+    expect_refused("band 1 1 M --on 2026-12-10", "band M already belongs to a bird")
+    add_saved([`{"band":[{"nest":1,"egg":1},"C","2026-12-09"]}`])
+    expect_refused("today", "the diary is damaged at entry 8: {too_early}")
+  })
+}
+
 // Starts with six entries, the last two of which are eggs in nest 1.
 fn with_two_eggs(scene: fn()) {
   with_nest("2026-12-10", () => {
