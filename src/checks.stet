@@ -158,7 +158,7 @@ fn egg_task(diary: Diary, nest: Nest, egg: Egg, today: Day) -> Task? {
   match egg.fate {
     :incubating(_) => hatch_task(try windows.hatch_window(diary, nest, egg), today)
     :hatched(chick) if chick.state is :unbanded => {
-      hatched = windows.days_hatched(diary, nest, egg, chick)
+      hatched = windows.widened_days(diary, nest, egg, chick)
       task = band_task(hatched, diary.timings(nest.species).band_age, today)
 
       // Closing the nest is how the keeper accepts that a band was missed.

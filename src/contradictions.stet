@@ -9,7 +9,7 @@ import ./nests { Loss, Nest, NestError }
 pub fn check(diary: Diary, entry: Entry) {
   // A sitting or a hatching is refused just when it has a chick hatch before its hen sat.
   claim if entry is :sitting(number, day) and diary.nests.get(number) is some(nest) {
-    fails == any _, egg in nest.eggs { egg.fate is :hatched(chick) and chick.hatched.last < day }
+    fails == any _, egg in nest.eggs { egg.fate is :hatched(chick) and chick.dated.last < day }
   }
 
   claim if entry is :hatch(id, days) | :found(id, days) and diary.nests.get(id.nest) is some(nest) {
@@ -41,13 +41,13 @@ pub fn is_premature(diary: Diary, entry: Entry) -> Bool {
 fn hatching_after(diary: Diary, entry: Entry) -> Day? {
   :loss(id, Loss { day, .. }) | :band(id, _, day) = entry else return none
   :hatched(chick) = (try (try diary.nests.get(id.nest)).eggs.get(id.egg)).fate else return none
-  if day < chick.hatched.first { chick.hatched.first } else { none }
+  if day < chick.dated.first { chick.dated.first } else { none }
 }
 
 fn check_sitting(nest: Nest, day: Day) {
   hatchings = nest.eggs.filter_map((number, egg) => {
     :hatched(chick) = egg.fate else return none
-    (chick.hatched.last, number)
+    (chick.dated.last, number)
   })
 
   if hatchings.min() is some((hatched, number)) and hatched < day {

@@ -74,7 +74,7 @@ fn chick_days(diary: Diary, id: (Number, Number)) -> Span? {
   nest = diary.nest(id.0)
   egg = nest.egg(id.1)
   :hatched(chick) = egg.fate else return none
-  windows.days_hatched(diary, nest, egg, chick)
+  windows.widened_days(diary, nest, egg, chick)
 }
 
 // Follows one nest, and returns the eggs that were on record before their chicks were found. The

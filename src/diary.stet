@@ -99,7 +99,7 @@ pub spec fn Diary.shows(self, entry: Entry) -> Bool {
     :sitting(number, day) => @nests.get(number) is some(nest) and nest.sitting_since == day
     :hatch(id, days) | :found(id, days) => egg_at(@nests, id)
         is some(Egg { fate: :hatched(chick), .. })
-      and chick.hatched.last == days.last
+      and chick.dated.last == days.last
     :loss(id, loss) => egg_at(@nests, id) is some(egg)
       and egg.fate is :failed(noted) | :hatched(Chick { state: :lost(noted), .. })
       and noted == loss
@@ -335,9 +335,9 @@ fn Diary.enter_find(edit self, id: EggId, saved: Span) {
       and {
         due = laid.first.plus(windows.timing(old self, home).possible.least)
         if due <= saved.last {
-          chick.hatched.first == later_of(due, whole) and @found_early == old @found_early
+          chick.dated.first == later_of(due, whole) and @found_early == old @found_early
         } else {
-          chick.hatched.first == later_of(saved.first, whole) and @found_early.has(id)
+          chick.dated.first == later_of(saved.first, whole) and @found_early.has(id)
         }
       }
   }
@@ -467,15 +467,13 @@ fn Diary.band_chick(edit self, id: EggId, band: Band, day: Day) {
     if other != id { egg_at(@nests, other) == egg_at(old @nests, other) }
   }
 
-  hatched = @days_hatched(id, day)
+  before = @nest(id.nest)
+  egg = before.egg(id.egg)
+  chick = before.unbanded_chick(id.egg, day)
+  hatched = windows.widened_days(self, before, egg, chick)
+
   edit nest = @nests.get(id.nest) else fail DiaryError.no_such_nest(id.nest)
   facts = Facts { hatched, father: nest.pair.father, mother: nest.pair.mother }
   @family.add(band, nest.species, facts)
   nest.band(id.egg, band, day)
-}
-
-// Fails unless the chick can be banded on this day.
-fn Diary.days_hatched(self, id: EggId, day: Day) -> Span {
-  nest = @nest(id.nest)
-  windows.days_hatched(self, nest, nest.egg(id.egg), nest.unbanded_chick(id.egg, day))
 }

@@ -30,7 +30,7 @@ pub type Entry =
   | loss(EggId, Loss)
   | band(EggId, Band, Day)
   | close(Number, Day)
-  | found(EggId, Span)  // from when the egg then seemed due until its chick was found
+  | found(EggId, Span)  // its saved days, which end with the find (see nests.Chick)
   | visit(Number, Visit)
   | reband(Band, Band, Day)  // the old band, and then the new one
 

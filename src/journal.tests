@@ -383,7 +383,7 @@ fn two_clutches() -> Journal {
 
 fn hatched_before_sitting(nest: Nest) -> Bool {
   sitting = nest.sitting_since else return false
-  nest.eggs.any((_, egg) => egg.fate is :hatched(chick) and chick.hatched.last < sitting)
+  nest.eggs.any((_, egg) => egg.fate is :hatched(chick) and chick.dated.last < sitting)
 }
 
 // The pair's timing would leave such a chick out, however early it was.
@@ -447,7 +447,7 @@ fn egg_records(diary: Diary) -> List<Egg> {
     egg = diary.nest(id.nest).egg(id.egg)
     :hatched(chick) = egg.fate else return egg
     seen = chick.found_after else return egg
-    Egg { ..egg, fate: :hatched(Chick { ..chick, hatched: Span { ..chick.hatched, first: seen } }) }
+    Egg { ..egg, fate: :hatched(Chick { ..chick, dated: Span { ..chick.dated, first: seen } }) }
   })
 }
 

@@ -104,8 +104,8 @@ fn Session.record<E>(
 
   if change.entry is :hatch(id, given)
       and change.diary.nest(id.nest).egg(id.egg).fate is :hatched(chick)
-      and given.first < chick.hatched.first {
-    receipt += "Days before {chick.hatched.first} don't count, since the egg was recorded whole "
+      and given.first < chick.dated.first {
+    receipt += "Days before {chick.dated.first} don't count, since the egg was recorded whole "
       + "then. If that's wrong, undo that entry.\n"
   }
 

@@ -28,17 +28,25 @@ pub data Egg { laid: Span, fate: Fate }
 
 pub type Fate = incubating(last_seen: Day) | failed(Loss) | hatched(Chick)
 
+// A found chick's hatch days have three forms, which all end on the day of its find:
+// - Its saved days, in Entry.found, are those that it had when it was entered. They only count if
+//   it's no longer due, as an earlier version's undo could leave it.
+// - Its dated days, here, are worked out on each replay from the entries before its find. A new
+//   loss or band can't be before them.
+// - Its widened days, from windows.widened_days, also allow for what's been learned since. The
+//   checks, the reports and the family tree go by those.
+// If the keeper gave a chick's days, it's dated by them, and they're never widened.
 pub data Chick {
-  hatched: Span,             // as it was entered; days_hatched also allows for what's known since
+  dated: Span,               // never from before its egg was last seen whole
   found_after: Day? = none,  // if nobody saw it hatch, when its egg was last seen whole
   state: ChickState = :unbanded,
 }
 
 // A chick that was found may be older than it seemed, if the incubation turns out to be shorter.
-pub fn Chick.days_hatched(self, laid: Span, incubation: Wait) -> Span {
-  last_seen = @found_after else return @hatched
+pub fn Chick.widened(self, laid: Span, incubation: Wait) -> Span {
+  last_seen = @found_after else return @dated
   earliest = later_of(laid.first.plus(incubation.least), last_seen)
-  Span { first: earlier_of(earliest, @hatched.first), last: @hatched.last }
+  Span { first: earlier_of(earliest, @dated.first), last: @dated.last }
 }
 
 pub type ChickState = unbanded | banded(Band) | lost(Loss)
@@ -49,9 +57,9 @@ pub spec fn Egg.allows_hatching(self, day: Day, incubation: Wait) -> Bool {
   match @fate {
     :incubating(last_seen) => last_seen <= day
     :failed(_) => false
-    :hatched(chick) => chick.hatched.first <= day <= chick.hatched.last
+    :hatched(chick) => chick.dated.first <= day <= chick.dated.last
       or (chick.found_after is some(last_seen)
-        and last_seen <= day <= chick.hatched.last
+        and last_seen <= day <= chick.dated.last
         and day.number - @laid.first.number >= incubation.least)
   }
 }
@@ -154,7 +162,7 @@ pub spec fn same_or_found(was: Egg, now: Egg, day: Day) -> Bool {
       and now.fate is :hatched(chick)
       and chick.state is :unbanded
       and chick.found_after == seen
-      and chick.hatched.last == day)
+      and chick.dated.last == day)
 }
 
 // Whether the egg was incubating, and has now failed or was seen whole that day.
@@ -337,8 +345,8 @@ pub fn Nest.hatch(edit self, number: Number, days: Span, was_found: Bool = false
       and now.laid == laid
       and now.fate is :hatched(chick)
       and chick.state is :unbanded
-      and chick.hatched.first == later_of(days.first, whole)
-      and chick.hatched.last == days.last
+      and chick.dated.first == later_of(days.first, whole)
+      and chick.dated.last == days.last
       and chick.found_after == if was_found { some(whole) } else { none }
   }
 
@@ -347,9 +355,9 @@ pub fn Nest.hatch(edit self, number: Number, days: Span, was_found: Bool = false
   check_not_before(days.last, :seen_unhatched, seen)
 
   // An egg that was whole in the morning can still hatch that day.
-  hatched = Span { first: later_of(days.first, seen), last: days.last }
+  dated = Span { first: later_of(days.first, seen), last: days.last }
   found_after = if was_found { some(seen) } else { none }
-  @eggs[number] = Egg { ..egg, fate: :hatched(Chick { hatched, found_after }) }
+  @eggs[number] = Egg { ..egg, fate: :hatched(Chick { dated, found_after }) }
   @note(days.last)
 }
 
@@ -397,8 +405,8 @@ pub fn Nest.reband(edit self, from: Band, to: Band) {
 pub fn Nest.unbanded_chick(self, number: Number, day: Day) -> Chick {
   :hatched(chick) = @egg(number).fate else fail NestError.no_chick(number)
   match chick.state {
-    :unbanded => if day < (chick.found_after else chick.hatched.first) {
-      fail NestError.too_early(:hatched, chick.hatched.first)
+    :unbanded => if day < (chick.found_after else chick.dated.first) {
+      fail NestError.too_early(:hatched, chick.dated.first)
     }
     :banded(band) => fail NestError.already_banded(band)
     :lost(_) => fail NestError.no_chick(number)

@@ -28,7 +28,7 @@ test "an egg hatches no earlier than the day that it was last seen whole" {
   nest.see_unhatched(day(9))
   expect nest.hatch(1, on(12)) fails :too_early(:seen_unhatched, _)
   nest.hatch(1, between(10, 15))
-  expect nest.egg(1).fate == :hatched(Chick { hatched: between(13, 15) })
+  expect nest.egg(1).fate == :hatched(Chick { dated: between(13, 15) })
   expect nest.see_unhatched(day(16)) fails :nothing_incubating
 }
 

@@ -26,7 +26,7 @@ pub data HatchWindow { likely: Span, possible: Span }
 spec fn has_hatched_sooner(nest: Nest, days: Int) -> Bool {
   any _, egg in nest.eggs {
     start = later_of(egg.laid.first, nest.sitting_since else egg.laid.first)
-    egg.fate is :hatched(chick) and 0 <= chick.hatched.last.number - start.number < days
+    egg.fate is :hatched(chick) and 0 <= chick.dated.last.number - start.number < days
   }
 }
 
@@ -96,9 +96,9 @@ pub fn hatch_window(diary: Diary, nest: Nest, egg: Egg) -> HatchWindow? {
 }
 
 // A chick that was found may have hatched on any day that its egg would now be watched on.
-pub fn days_hatched(diary: Diary, nest: Nest, egg: Egg, chick: Chick) -> Span {
-  if chick.found_after is none { return chick.hatched }
-  chick.days_hatched(egg.laid, timing(diary, nest).possible)
+pub fn widened_days(diary: Diary, nest: Nest, egg: Egg, chick: Chick) -> Span {
+  if chick.found_after is none { return chick.dated }
+  chick.widened(egg.laid, timing(diary, nest).possible)
 }
 
 pub data FoundEarly {}
@@ -159,11 +159,11 @@ fn incubations(nest: Nest, expected: Wait) -> List<Wait> {
 
   nest.eggs.filter_map((_, egg) => {
     :hatched(chick) = egg.fate else return none
-    taken = try incubation_start(nest, egg).wait_until(chick.days_hatched(egg.laid, expected))
+    taken = try incubation_start(nest, egg).wait_until(chick.widened(egg.laid, expected))
     if chick.found_after is none { return taken }
 
-    // Its saved first day came from these timings. If that counted as a sign of an early pair, each
-    // find would make the next one earlier.
+    // A find's first day may come from the pair's timing, and not from a sighting. If that
+    // counted as a sign of an early pair, each find would make the next one earlier.
     Wait { ..taken, least: max(taken.least, min(expected.least, taken.most)) }
   })
 }

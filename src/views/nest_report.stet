@@ -2,7 +2,7 @@
 import unicode
 import /src/diary { Diary }
 import /src/nests { Chick, Egg, Nest, Number }
-import /src/windows { days_hatched }
+import /src/windows { widened_days }
 import ./log
 
 pub fn all_nests(diary: Diary) -> Text {
@@ -44,7 +44,7 @@ fn fate(diary: Diary, nest: Nest, egg: Egg) -> Text {
   match egg.fate {
     :incubating(_) => "incubating, {hatch_dates(diary, nest, egg)}"
     :failed(loss) => "failed {log.loss_details(loss)}"
-    :hatched(chick) => "hatched {days_hatched(diary, nest, egg, chick)}, " + match chick.state {
+    :hatched(chick) => "hatched {widened_days(diary, nest, egg, chick)}, " + match chick.state {
       :unbanded => band_dates(diary, nest, egg, chick)
       :banded(band) => "banded {band}"
       :lost(loss) => "chick lost {log.loss_details(loss)}"
@@ -59,7 +59,7 @@ internal fn hatch_dates(diary: Diary, nest: Nest, egg: Egg) -> Text {
 }
 
 internal fn band_dates(diary: Diary, nest: Nest, egg: Egg, chick: Chick) -> Text {
-  hatched = days_hatched(diary, nest, egg, chick)
+  hatched = widened_days(diary, nest, egg, chick)
   ages = diary.timings(nest.species).band_age
   possible = hatched.after(ages)
   sure = hatched.surely_after(ages) else return "band may fit {possible}"
