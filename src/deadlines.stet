@@ -51,11 +51,11 @@ pub fn next_visit(diary: Diary, nest: Nest) -> NextVisit? {
 // A hatch window won't do here, since an overdue egg's stops short of its last sighting.
 fn first_hatch_day(diary: Diary, nest: Nest) -> Day? {
   if nest.tally().incubating == 0 { return none }
-  quickest = windows.timing(diary, nest).possible.least
+  incubation = windows.timing(diary, nest).possible
   nest.eggs
     .filter_map((_, egg) => {
       :incubating(last_seen) = egg.fate else return none
-      later_of(egg.laid.first.plus(quickest), last_seen)
+      later_of(egg.first_due(incubation), last_seen)
     })
     .min()
 }

@@ -26,6 +26,9 @@ pub fn Pair.rebanded(self, from: Band, to: Band) -> Pair {
 
 pub data Egg { laid: Span, fate: Fate }
 
+// The hen may have sat before the keeper noticed, so this counts from the laying.
+pub fn Egg.first_due(self, incubation: Wait) -> Day { @laid.first.plus(incubation.least) }
+
 pub type Fate = incubating(last_seen: Day) | failed(Loss) | hatched(Chick)
 
 // A found chick's hatch days have three forms, which all end on the day of its find:
@@ -43,9 +46,9 @@ pub data Chick {
 }
 
 // A chick that was found may be older than it seemed, if the incubation turns out to be shorter.
-pub fn Chick.widened(self, laid: Span, incubation: Wait) -> Span {
+pub fn Chick.widened(self, egg: Egg, incubation: Wait) -> Span {
   last_seen = @found_after else return @dated
-  earliest = later_of(laid.first.plus(incubation.least), last_seen)
+  earliest = later_of(egg.first_due(incubation), last_seen)
   Span { first: earlier_of(earliest, @dated.first), last: @dated.last }
 }
 

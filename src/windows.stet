@@ -98,7 +98,7 @@ pub fn hatch_window(diary: Diary, nest: Nest, egg: Egg) -> HatchWindow? {
 // A chick that was found may have hatched on any day that its egg would now be watched on.
 pub fn widened_days(diary: Diary, nest: Nest, egg: Egg, chick: Chick) -> Span {
   if chick.found_after is none { return chick.dated }
-  chick.widened(egg.laid, timing(diary, nest).possible)
+  chick.widened(egg, timing(diary, nest).possible)
 }
 
 pub data FoundEarly {}
@@ -128,8 +128,7 @@ pub fn days_until_found(diary: Diary, id: EggId, found: Day) -> Span {
   :incubating(last_seen) = egg.fate else fail NestError.not_incubating(id.egg)
   if found < last_seen { fail NestError.too_early(:seen_unhatched, last_seen) }
 
-  earliest = egg.laid.first.plus(timing(diary, nest).possible.least)
-  Span.of(earliest, found) else fail FoundEarly {}
+  Span.of(egg.first_due(timing(diary, nest).possible), found) else fail FoundEarly {}
 }
 
 // A span that's already over keeps its last day, to say when the egg was due.
@@ -159,7 +158,7 @@ fn incubations(nest: Nest, expected: Wait) -> List<Wait> {
 
   nest.eggs.filter_map((_, egg) => {
     :hatched(chick) = egg.fate else return none
-    taken = try incubation_start(nest, egg).wait_until(chick.widened(egg.laid, expected))
+    taken = try incubation_start(nest, egg).wait_until(chick.widened(egg, expected))
     if chick.found_after is none { return taken }
 
     // A find's first day may come from the pair's timing, and not from a sighting. If that
