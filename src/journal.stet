@@ -3,7 +3,7 @@
 // That also means that making one of those stricter can make old files unreadable.
 import json { Json }
 import ./clashes { Clash }
-import ./contradictions { is_premature }
+import ./hatch_order { is_premature }
 import ./days { Day }
 import ./diary { Diary }
 import ./entries { EggId, Entry }
@@ -98,7 +98,7 @@ pub fn Journal.add<E>(edit self, today: Day, write: pure fn(Diary) -> Entry fail
 
   // These aren't rules of Diary.apply, since a saved diary that breaks one still has to open.
   clashes.check(diary, entry)
-  contradictions.check(diary, entry)
+  hatch_order.check(diary, entry)
   @lines.push(Line { entry })
   Change { number: @lines.size, entry, diary }
 }

@@ -52,6 +52,13 @@ pub fn Chick.widened(self, egg: Egg, incubation: Wait) -> Span {
   Span { first: earlier_of(earliest, @dated.first), last: @dated.last }
 }
 
+// Refuses a loss or a band on this day, if the chick wasn't there yet.
+pub fn Chick.check_hatched_by(self, day: Day) { check_not_before(day, :hatched, @dated.first) }
+
+// An earlier version's undo could leave a loss or a band on any day since a found chick's egg was
+// last seen whole. Those diaries have to open, so only hatch_order.check refuses such a day.
+fn Chick.is_excused_in_replay(self, day: Day) -> Bool { @found_after is some(seen) and seen <= day }
+
 pub type ChickState = unbanded | banded(Band) | lost(Loss)
 
 // Whether the egg's records leave this day open for its hatching. For a chick that was found, that
@@ -402,15 +409,11 @@ pub fn Nest.reband(edit self, from: Band, to: Band) {
   }
 }
 
-// Fails unless the egg's chick is alive, has no band, and may have hatched by this day. A found
-// chick's first day can be later than it was when the entry was saved, so that's left to
-// contradictions.check.
+// Fails unless the egg's chick can be lost or banded on this day.
 pub fn Nest.unbanded_chick(self, number: Number, day: Day) -> Chick {
   :hatched(chick) = @egg(number).fate else fail NestError.no_chick(number)
   match chick.state {
-    :unbanded => if day < (chick.found_after else chick.dated.first) {
-      fail NestError.too_early(:hatched, chick.dated.first)
-    }
+    :unbanded => if not chick.is_excused_in_replay(day) { chick.check_hatched_by(day) }
     :banded(band) => fail NestError.already_banded(band)
     :lost(_) => fail NestError.no_chick(number)
   }

@@ -1,11 +1,11 @@
-// Entries that contradict a chick's hatch days. Diary.apply lets these pass, since a diary that was
-// saved with one still has to open.
+// A chick hatches after its hen starts sitting, and before it's lost or banded, or on the same day.
+// A new entry has to keep that order. Diary.apply asks less, so that older diaries still open.
 import ./days { Day }
 import ./diary { Diary }
 import ./entries { Entry }
 import ./nests { Loss, Nest, NestError }
 
-// Fails if the entry contradicts another, in a diary that it has just been applied to.
+// Fails if the entry breaks that order, in a diary that it has just been applied to.
 pub fn check(diary: Diary, entry: Entry) {
   // A sitting or a hatching is refused just when it has a chick hatch before its hen sat.
   claim if entry is :sitting(number, day) and diary.nests.get(number) is some(nest) {
@@ -23,8 +23,8 @@ pub fn check(diary: Diary, entry: Entry) {
         fail NestError.too_early(:sitting, since)
       }
     }
-    :loss(_, _) | :band(_, _, _) => {
-      if hatching_after(diary, entry) is some(first) { fail NestError.too_early(:hatched, first) }
+    :loss(id, Loss { day, .. }) | :band(id, _, day) => {
+      if diary.nest(id.nest).egg(id.egg).fate is :hatched(chick) { chick.check_hatched_by(day) }
     }
     else => {}  // A visit can't be dated before any of its nest's records.
   }
@@ -33,15 +33,14 @@ pub fn check(diary: Diary, entry: Entry) {
 // Whether an entry that stands in the diary finds, loses or bands a chick that couldn't be there
 // yet.
 pub fn is_premature(diary: Diary, entry: Entry) -> Bool {
-  if entry is :found(id, _) { return diary.found_early.has(id) }
-  hatching_after(diary, entry) is not none
-}
-
-// The chick's first possible day, if the entry loses or bands it before that.
-fn hatching_after(diary: Diary, entry: Entry) -> Day? {
-  :loss(id, Loss { day, .. }) | :band(id, _, day) = entry else return none
-  :hatched(chick) = (try (try diary.nests.get(id.nest)).eggs.get(id.egg)).fate else return none
-  if day < chick.dated.first { chick.dated.first } else { none }
+  match entry {
+    :found(id, _) => diary.found_early.has(id)
+    :loss(_, _) | :band(_, _, _) => {
+      check(diary, entry) catch _ { return true }
+      false
+    }
+    else => false
+  }
 }
 
 fn check_sitting(nest: Nest, day: Day) {
