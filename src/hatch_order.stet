@@ -30,19 +30,6 @@ pub fn check(diary: Diary, entry: Entry) {
   }
 }
 
-// Whether an entry that stands in the diary finds, loses or bands a chick that couldn't be there
-// yet.
-pub fn is_premature(diary: Diary, entry: Entry) -> Bool {
-  match entry {
-    :found(id, _) => diary.found_early.has(id)
-    :loss(_, _) | :band(_, _, _) => {
-      check(diary, entry) catch _ { return true }
-      false
-    }
-    else => false
-  }
-}
-
 fn check_sitting(nest: Nest, day: Day) {
   hatchings = nest.eggs.filter_map((number, egg) => {
     :hatched(chick) = egg.fate else return none

@@ -3,11 +3,12 @@
 // That also means that making one of those stricter can make old files unreadable.
 import json { Json }
 import ./clashes { Clash }
-import ./hatch_order { is_premature }
+import ./hatch_order
 import ./days { Day }
 import ./diary { Diary }
-import ./entries { EggId, Entry }
+import ./entries { Entry }
 import ./nests { Number }
+import ./undo_rules
 
 // An entry that's undone is only struck out, so that the others keep their numbers.
 pub data Line { entry: Entry, is_undone: Bool = false }
@@ -121,60 +122,7 @@ pub fn Journal.undo(edit self, number: Number) -> Change {
 
   var after = copy self
   after.lines[number - 1].is_undone = true
-  diary = after.replay() catch bad {
-    _ = @replay()  // If it was damaged already, say that instead.
-    fail JournalError.needed_by(bad.number)
-  }
-
-  reopened = reopened_egg(line.entry, diary)
-  premature = @first_made_premature(after, diary)
-  for at, later in @lines {
-    if at < number or later.is_undone { continue }
-    if (reopened is some(id) and would_affect(later.entry, id))
-        or builds_on(later.entry, line.entry)
-        or premature == later.entry {
-      fail JournalError.needed_by(at + 1)
-    }
-  }
-
+  diary = undo_rules.check(self, after, number)
   self = after
   Change { number, entry: line.entry, diary }
-}
-
-// The first entry that an undo would leave too early for its chick, given the journal and the diary
-// after it. One that an earlier version left so holds up no undo.
-fn Journal.first_made_premature(self, after: Journal, diary: Diary) -> Entry? {
-  premature = after.lines.filter(line => not line.is_undone and is_premature(diary, line.entry))
-  if premature.is_empty() { return none }
-  before = @replay() catch _ { return none }  // This undo mends a damaged diary.
-  premature.first_where(line => not is_premature(before, line.entry))?.entry
-}
-
-// The egg whose incubation the entry had ended, given the diary without that entry.
-fn reopened_egg(undone: Entry, diary: Diary) -> EggId? {
-  :hatch(id, _) | :found(id, _) | :loss(id, _) = undone else return none
-  egg = try (try diary.nests.get(id.nest)).eggs.get(id.egg)
-  if egg.fate is :hatched(_) { none } else { id }
-}
-
-// A sighting is of whichever eggs are incubating, and a loss is of the egg unless it has hatched.
-// So both would still be accepted without an egg's ending, but would say something else.
-fn would_affect(later: Entry, id: EggId) -> Bool {
-  (later is :unhatched(nest, _) and nest == id.nest) or (later is :loss(lost, _) and lost == id)
-}
-
-// A visit counts whatever its nest holds, and the other entries mean the eggs that it left. So
-// either could still be accepted without the other, but would be about different eggs. Nor would a
-// sighting count for an egg that's undone and entered again.
-fn builds_on(later: Entry, earlier: Entry) -> Bool {
-  later.nest_number() == earlier.nest_number() and match (earlier, later) {
-    (:visit(_, _), _) => names_an_egg(later) or later is :unhatched(_, _)
-    (_, :visit(_, _)) => names_an_egg(earlier)
-    (:egg(_, _), :unhatched(_, _)) => true
-    else => false
-  }
-}
-
-fn names_an_egg(entry: Entry) -> Bool {
-  entry is :egg(_, _) | :hatch(_, _) | :found(_, _) | :loss(_, _) | :band(_, _, _)
 }
