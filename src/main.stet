@@ -5,7 +5,6 @@ import settings
 import system
 import zone
 import ./days { Day, Span }
-import ./deadlines
 import ./diary { Diary }
 import ./entries { EggId, Entry }
 import ./nests { Loss, Pair, next_number }
@@ -16,6 +15,7 @@ import ./views/family_report
 import ./views/log
 import ./views/nest_report
 import ./views/pair_report { Question }
+import ./views/receipts
 import ./windows
 
 // The only way to change a file is the one that takes turns and survives a power cut.
@@ -58,10 +58,7 @@ fn Session.run(self, command: Command) -> Text {
     :related(one, other) => pair_report.comparison(@diary(), one, other)
     :limit(limit) => @record(_ => :limit(limit))
     :log => log.all_entries(store.load(@path))
-    :undo(number) => {
-      change = store.change(@path, journal => journal.undo(number))
-      "Undid entry {number}: {log.describe(change.entry)}\n"
-    }
+    :undo(number) => receipts.undone(store.change(@path, journal => journal.undo(number)))
   }
 }
 
@@ -89,32 +86,7 @@ fn Session.record<E>(
   may_start: Bool = false,
 ) -> Text {
   change = store.change(@path, journal => journal.add(@today, write), may_start)
-
-  // The keeper may have meant to correct a species, and be in the wrong folder.
-  var receipt = if change.number == 1 { "Started a new diary at {@path}.\n" } else { "" }
-  receipt += "Entry {change.number}: {log.describe(change.entry)}\n"
-  if change.entry.nest_number() is some(nest) {
-    receipt += nest_report.one_nest(change.diary, nest)
-  }
-
-  if change.entry is :visit(nest, _)
-      and deadlines.next_visit(change.diary, change.diary.nest(nest)) is some(next) {
-    receipt += "Visit again by {next.deadline}.\n"
-  }
-
-  if change.entry is :hatch(id, given)
-      and change.diary.nest(id.nest).egg(id.egg).fate is :hatched(chick)
-      and given.first < chick.dated.first {
-    receipt += "Days before {chick.dated.first} don't count, since the egg was recorded whole "
-      + "then. If that's wrong, undo that entry.\n"
-  }
-
-  // The diary records any pairing, but a close one shouldn't pass unnoticed.
-  if change.entry is :nest(_, pair, _) {
-    receipt += pair_report.comparison(change.diary, pair.father, pair.mother)
-  }
-
-  receipt
+  receipts.added(change, @path)
 }
 
 // The keeper's own date. At dawn in Java, it's still yesterday in UTC.
