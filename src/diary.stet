@@ -223,9 +223,9 @@ pub fn Diary.apply(edit self, entry: Entry) {
   claim if succeeds and entry is :visit(visited, counted) {
     (old @nests).get(visited) is some(was)
       and @nests.get(visited) is some(now)
-      and now.whole_eggs() == counted.eggs
-      and now.waiting_chicks() == counted.chicks
-      and now.failed_eggs() == was.failed_eggs() + counted.lost
+      and now.spec_incubating() == counted.eggs
+      and now.spec_unbanded_chicks() == counted.chicks
+      and now.spec_failed() == was.spec_failed() + counted.lost
   }
 
   match entry {
@@ -399,9 +399,9 @@ fn Diary.visit_nest(edit self, number: Number, visit: Visit) {
     (old @nests).get(number) is some(before)
       and @nests.get(number) is some(after)
       and after.visited.has(visit.day)
-      and after.whole_eggs() == visit.eggs
-      and after.waiting_chicks() == visit.chicks
-      and after.failed_eggs() == before.failed_eggs() + visit.lost
+      and after.spec_incubating() == visit.eggs
+      and after.spec_unbanded_chicks() == visit.chicks
+      and after.spec_failed() == before.spec_failed() + visit.lost
   }
 
   @change_nest(number, nest => nest.begin_visit(visit))
@@ -411,9 +411,9 @@ fn Diary.visit_nest(edit self, number: Number, visit: Visit) {
     invariant only_eggs_differ(old @nests, @nests, number)
     invariant (old @nests).get(number) is some(before)
       and @nests.get(number) is some(after)
-      and after.waiting_chicks() == chicks
-      and after.whole_eggs() + chicks == visit.eggs + visit.chicks + visit.lost
-      and after.failed_eggs() == before.failed_eggs()
+      and after.spec_unbanded_chicks() == chicks
+      and after.spec_incubating() + chicks == visit.eggs + visit.chicks + visit.lost
+      and after.spec_failed() == before.spec_failed()
       and every kept, was in before.eggs {
         after.eggs.get(kept) is some(now) and same_or_found(was, now, visit.day)
       }
@@ -435,9 +435,9 @@ fn Diary.find_chick(edit self, number: Number, day: Day) {
   claim if succeeds {
     (old @nests).get(number) is some(before)
       and @nests.get(number) is some(after)
-      and after.whole_eggs() == before.whole_eggs() - 1
-      and after.waiting_chicks() == before.waiting_chicks() + 1
-      and after.failed_eggs() == before.failed_eggs()
+      and after.spec_incubating() == before.spec_incubating() - 1
+      and after.spec_unbanded_chicks() == before.spec_unbanded_chicks() + 1
+      and after.spec_failed() == before.spec_failed()
   }
 
   oldest = @nest(number).incubating_by_age().first()

@@ -238,10 +238,16 @@ pub fn Nest.new(pair: Pair, species: SpeciesName, opened: Day) -> Nest {
   Nest { pair, species, opened, latest_record: opened }
 }
 
+pub spec fn Nest.spec_incubating(self) -> Int {
+  @eggs.values().count(egg => egg.fate is :incubating(_))
+}
+
+pub spec fn Nest.spec_failed(self) -> Int { @eggs.values().count(egg => egg.fate is :failed(_)) }
+
 pub fn Nest.tally(self) -> Tally {
   claim result.incubating + result.failed + result.hatched == @eggs.size
-  claim result.incubating == @whole_eggs()
-  claim result.failed == @eggs.values().count(egg => egg.fate is :failed(_))
+  claim result.incubating == @spec_incubating()
+  claim result.failed == @spec_failed()
   claim result.hatched == @eggs.values().count(egg => egg.fate is :hatched(_))
 
   var tally = Tally { incubating: 0, failed: 0, hatched: 0 }
@@ -256,8 +262,13 @@ pub fn Nest.tally(self) -> Tally {
   tally
 }
 
+// This stays apart from the code below, so that one slip can't change both.
+pub spec fn Nest.spec_unbanded_chicks(self) -> Int {
+  @eggs.values().count(egg => egg.fate is :hatched(Chick { state: :unbanded, .. }))
+}
+
 pub fn Nest.unbanded_chicks(self) -> Int {
-  claim result == @waiting_chicks()
+  claim result == @spec_unbanded_chicks()
 
   @eggs.values().count(egg => egg.fate is :hatched(chick) and chick.state is :unbanded)
 }
@@ -278,14 +289,6 @@ pub fn Nest.incubating_by_age(self) -> List<Number> {
 
 pub fn Nest.egg(self, number: Number) -> read Egg {
   @eggs.get(number) else fail NestError.no_such_egg(number)
-}
-
-pub spec fn Nest.whole_eggs(self) -> Int { @eggs.values().count(egg => egg.fate is :incubating(_)) }
-
-pub spec fn Nest.failed_eggs(self) -> Int { @eggs.values().count(egg => egg.fate is :failed(_)) }
-
-pub spec fn Nest.waiting_chicks(self) -> Int {
-  @eggs.values().count(egg => egg.fate is :hatched(Chick { state: :unbanded, .. }))
 }
 
 pub spec fn Nest.band_on(self, number: Number) -> Band? {
@@ -319,9 +322,9 @@ pub fn Nest.see_unhatched(edit self, day: Day) {
       and (now.fate == was.fate or (was.fate is :incubating(_) and now.fate == :incubating(day)))
   }
 
-  claim @whole_eggs() == (old self).whole_eggs()
-    and @failed_eggs() == (old self).failed_eggs()
-    and @waiting_chicks() == (old self).waiting_chicks()
+  claim @spec_incubating() == (old self).spec_incubating()
+    and @spec_failed() == (old self).spec_failed()
+    and @spec_unbanded_chicks() == (old self).spec_unbanded_chicks()
 
   if not @eggs.any((_, egg) => egg.fate is :incubating(_) and egg.laid.first <= day) {
     fail NestError.nothing_incubating
@@ -425,10 +428,10 @@ pub fn Nest.unbanded_chick(self, number: Number, day: Day) -> Chick {
 pub fn Nest.begin_visit(edit self, visit: Visit) {
   claim every kept, was in old @eggs { @eggs.get(kept) == was }
   claim every any_egg: Number { @band_on(any_egg) == (old self).band_on(any_egg) }
-  claim @failed_eggs() == (old self).failed_eggs()
+  claim @spec_failed() == (old self).spec_failed()
   claim if succeeds {
-    @waiting_chicks() <= visit.chicks
-      and @whole_eggs() + @waiting_chicks() == visit.eggs + visit.chicks + visit.lost
+    @spec_unbanded_chicks() <= visit.chicks
+      and @spec_incubating() + @spec_unbanded_chicks() == visit.eggs + visit.chicks + visit.lost
   }
 
   // A new egg may have been laid on any day since the nest was last counted.
@@ -463,15 +466,15 @@ pub fn Nest.end_visit(edit self, visit: Visit) {
 
   claim if succeeds {
     @visited.has(visit.day)
-      and @whole_eggs() == (old self).whole_eggs() - visit.lost
-      and @failed_eggs() == (old self).failed_eggs() + visit.lost
-      and @waiting_chicks() == (old self).waiting_chicks()
+      and @spec_incubating() == (old self).spec_incubating() - visit.lost
+      and @spec_failed() == (old self).spec_failed() + visit.lost
+      and @spec_unbanded_chicks() == (old self).spec_unbanded_chicks()
   }
 
   for lost in 0..visit.lost {
-    invariant @whole_eggs() == (old self).whole_eggs() - lost
-      and @failed_eggs() == (old self).failed_eggs() + lost
-      and @waiting_chicks() == (old self).waiting_chicks()
+    invariant @spec_incubating() == (old self).spec_incubating() - lost
+      and @spec_failed() == (old self).spec_failed() + lost
+      and @spec_unbanded_chicks() == (old self).spec_unbanded_chicks()
 
     newest = @incubating_by_age().last() else panic("the visit began with an egg for each loss")
     @lose(newest, Loss { day: visit.day })
