@@ -38,13 +38,19 @@ pub const shama_timings = Timings {
   adult_age: 300,
 }
 
-// A diary with the male M and the female F, whose parents are unknown, and then these entries.
+// The species, the male M and the female F, whose parents are unknown.
+pub fn first_entries() -> List<Entry> {
+  [
+    :species(shama(), shama_timings),
+    :bird(band("M"), shama(), Facts { sex: :male }),
+    :bird(band("F"), shama(), Facts { sex: :female }),
+  ]
+}
+
+// A diary with the first entries, and then these.
 pub fn diary_with(entries: [Entry]) -> Diary {
   var diary = Diary.new()
-  diary.apply(:species(shama(), shama_timings))
-  diary.apply(:bird(band("M"), shama(), Facts { sex: :male }))
-  diary.apply(:bird(band("F"), shama(), Facts { sex: :female }))
-  for entry in entries { diary.apply(entry) }
+  for entry in first_entries() + entries { diary.apply(entry) }
   diary
 }
 

@@ -1,20 +1,16 @@
 import ./days { Span, Wait }
 import ./entries { EggId, Timings }
 import ./family { Facts }
-import ./fixtures { band, between, day, egg_id, on, pair, shama, shama_timings, species_name }
+import ./fixtures {
+  band, between, day, egg_id, first_entries, on, pair, shama, shama_timings, species_name,
+}
 import ./nests { Chick, Egg, Loss, Nest, Visit }
 import ./windows
 
-// A journal with the male M and the female F, and then these entries.
+// A journal with the first entries, and then these.
 fn journal_of(entries: [Entry]) -> Journal {
-  first: List<Entry> = [
-    :species(shama(), shama_timings),
-    :bird(band("M"), shama(), Facts { sex: :male }),
-    :bird(band("F"), shama(), Facts { sex: :female }),
-  ]
-
   var journal = Journal.new()
-  for entry in first + entries { _ = journal.add(day(15), _ => entry) }
+  for entry in first_entries() + entries { _ = journal.add(day(15), _ => entry) }
   journal
 }
 
@@ -25,6 +21,40 @@ fn journal_with_two_eggs() -> Journal {
     :egg(EggId { nest: 1, egg: 2 }, on(2)),
     :hatch(EggId { nest: 1, egg: 2 }, on(15)),
   ])
+}
+
+fn two_empty_nests() -> Journal {
+  journal_of([:nest(1, pair("M", "F"), day(0)), :nest(2, pair("M", "F"), day(0))])
+}
+
+const four_eggs = [egg_id(1, 1), egg_id(1, 2), egg_id(2, 1), egg_id(2, 2)]
+
+fn two_clutches() -> Journal {
+  var journal = two_empty_nests()
+  for id in four_eggs { expect journal.accepts(:egg(id, on(0))) }
+  journal
+}
+
+fn Journal.accepts(edit self, entry: Entry) -> Bool {
+  _ = @add(day(999), _ => entry) catch _ { return false }
+  true
+}
+
+// Enters it as its command does, which works out a find's days from the diary.
+fn Journal.accepts_typed(edit self, entry: Entry) -> Bool {
+  :found(id, days) = entry else return @accepts(entry)
+  due = windows.days_until_found(@replay(), id, days.last) catch _ { return false }
+  @accepts(:found(id, due))
+}
+
+// The diary of a keeper who never typed this line, or none if a later one is then refused.
+fn Journal.retyped_without(self, at: Size) -> Diary? {
+  var without = Journal { lines: copy @lines[..at] }
+  for later in @lines[at + 1..] {
+    if not without.accepts_typed(later.entry) { return none }
+  }
+
+  without.replay()
 }
 
 test "an entry can't be about tomorrow" {
@@ -177,12 +207,7 @@ fn entry_for(step: Step, standing: [Said], today: Int) -> (Entry, Meaning)? {
 }
 
 test "whatever is undone, the other entries keep the meaning that they had" (steps: [Step; 16]) {
-  eggs = [egg_id(1, 1), egg_id(1, 2), egg_id(2, 1), egg_id(2, 2)]
-  var journal = journal_of(
-    [:nest(1, pair("M", "F"), day(0)), :nest(2, pair("M", "F"), day(0))]
-      + eggs.map(id => Entry.egg(id, on(0)))
-  )
-
+  var journal = two_clutches()
   var standing = List<Said>()
   for at, step in steps {
     today = at + 11  // Every egg is due, so no find depends on an earlier hatching.
@@ -204,7 +229,7 @@ test "whatever is undone, the other entries keep the meaning that they had" (ste
     }
 
     diary = journal.replay()
-    for id in eggs { expect stage_shown(diary, id) == stage_meant(standing, id) }
+    for id in four_eggs { expect stage_shown(diary, id) == stage_meant(standing, id) }
   }
 }
 
@@ -245,15 +270,6 @@ fn Turn.entry(self, diary: Diary, today: Int) -> Entry {
     :hatch_by_hand(doubt) => :hatch(first, between(today - doubt, today))
     :lose_first => :loss(first, Loss { day: day(today) })
   }
-}
-
-fn two_empty_nests() -> Journal {
-  journal_of([:nest(1, pair("M", "F"), day(0)), :nest(2, pair("M", "F"), day(0))])
-}
-
-fn Journal.accepts(edit self, entry: Entry) -> Bool {
-  _ = @add(day(999), _ => entry) catch _ { return false }
-  true
 }
 
 fn eggs_left(nest: Nest) -> List<(Day, Number)> {
@@ -326,18 +342,13 @@ test "undoing a visit leaves the diary as if it had never been entered" (turns: 
 
   for at, line in journal.lines {
     :visit(nest, _) = line.entry else continue
-    later = journal.lines[at + 1..].map(other => other.entry)
-    var without = Journal { lines: copy journal.lines[..at] }, is_allowed = true
-    for entry in later {
-      if not without.accepts(entry) { is_allowed = false }
-      if entry.nest_number() == nest and entry is not :visit(_, _) | :sitting(_, _) {
-        is_allowed = false
-      }
-    }
+    is_built_on = journal.lines[at + 1..].any(later => {
+      later.entry.nest_number() == nest and later.entry is not :visit(_, _) | :sitting(_, _)
+    })
 
     var undone = copy journal
-    if is_allowed {
-      expect undone.undo(at + 1).diary == without.replay()
+    if journal.retyped_without(at) is some(without) and not is_built_on {
+      expect undone.undo(at + 1).diary == without
     } else {
       expect undone.undo(at + 1) fails JournalError.needed_by(_)
     }
@@ -372,15 +383,6 @@ fn Record.entry(self, nest: Number, date: Int) -> Entry {
   }
 }
 
-fn two_clutches() -> Journal {
-  var journal = two_empty_nests()
-  for nest in 1..=2 {
-    for egg in 1..=2 { expect journal.accepts(:egg(egg_id(nest, egg), on(0))) }
-  }
-
-  journal
-}
-
 fn hatched_before_sitting(nest: Nest) -> Bool {
   sitting = nest.sitting_since else return false
   nest.eggs.any((_, egg) => egg.fate is :hatched(chick) and chick.dated.last < sitting)
@@ -409,13 +411,6 @@ test "no entry or undo leaves a chick that hatched before its hen sat" (
   }
 }
 
-// Enters it as its command does, which works out a find's days from the diary.
-fn Journal.accepts_typed(edit self, entry: Entry) -> Bool {
-  :found(id, days) = entry else return @accepts(entry)
-  due = windows.days_until_found(@replay(), id, days.last) catch _ { return false }
-  @accepts(:found(id, due))
-}
-
 test "an undo leaves the diary as if the others had been typed without that entry" (
   records: [(Few, Record, LateDay); 14],
 ) {
@@ -423,27 +418,22 @@ test "an undo leaves the diary as if the others had been typed without that entr
   for (nest, record, date) in records { _ = journal.accepts_typed(record.entry(nest, date)) }
 
   for at, line in journal.lines {
-    var without = Journal { lines: copy journal.lines[..at] }, is_possible = true
-    for later in journal.lines[at + 1..] {
-      if not without.accepts_typed(later.entry) { is_possible = false }
-    }
-
+    without = journal.retyped_without(at)
     var undone = copy journal
     change = undone.undo(at + 1) catch _ {
       // These only bear on dates, so nothing else can hold up their undo.
-      if line.entry is :species(_, _) | :sitting(_, _) { expect not is_possible }
+      if line.entry is :species(_, _) | :sitting(_, _) { expect without is none }
       continue
     }
 
-    expect is_possible
-    expect change.diary == without.replay()
+    expect without == change.diary
   }
 }
 
 // When each egg was last seen whole, or what became of it. A find that's entered again is dated by
 // more entries, so its first day is left out.
 fn egg_records(diary: Diary) -> List<Egg> {
-  [egg_id(1, 1), egg_id(1, 2), egg_id(2, 1), egg_id(2, 2)].map(id => {
+  four_eggs.map(id => {
     egg = diary.nest(id.nest).egg(id.egg)
     :hatched(chick) = egg.fate else return egg
     seen = chick.found_after else return egg

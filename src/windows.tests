@@ -9,12 +9,28 @@ fn window_of(diary: Diary, number: Int, egg: Int) -> HatchWindow {
   hatch_window(diary, nest, nest.egg(egg)) else panic("the egg is incubating")
 }
 
-// Nest 1, whose eggs took these numbers of days.
-fn past_clutch(taken: [Int]) -> List<Entry> {
-  var entries = clutch(1, 0)
-  entries.push(:sitting(1, day(3)))
-  for at, days in taken { entries.push(:hatch(egg_id(1, at + 1), on(3 + days))) }
+// An egg's incubation from the sitting, which the keeper knows to within `doubt` days before that.
+data Taken { days: TrueDays, doubt: Doubt }
+type TrueDays = Int where 7 <= it <= 19
+type Doubt = Int where 0 <= it <= 3
+
+fn Taken.entered(self) -> Wait { Wait { least: @days - @doubt, most: @days } }
+
+// A nest of M and F whose hen sits from the day of her third egg.
+fn hatched_clutch(nest: Int, opened: Int, eggs: [Taken]) -> List<Entry> {
+  sitting = opened + 3
+  var entries = clutch(nest, opened)
+  entries.push(:sitting(nest, day(sitting)))
+  for at, taken in eggs {
+    entries.push(:hatch(egg_id(nest, at + 1), on(sitting).after(taken.entered())))
+  }
+
   entries
+}
+
+// Nest 1, whose eggs took exactly these numbers of days.
+fn past_clutch(taken: [Int]) -> List<Entry> {
+  hatched_clutch(1, 0, taken.map(days => Taken { days, doubt: 0 }))
 }
 
 test "each observation narrows the window" {
@@ -85,25 +101,6 @@ test "nestmates are expected to take as long as an egg that was a day outside it
 
 test "an ordinary hatching doesn't hide an early one from their nestmates" {
   expect window_of(diary_with(past_clutch([8, 12])), 1, 3).likely == between(10, 16)
-}
-
-// An egg's incubation from the sitting, which the keeper knows to within `doubt` days before that.
-data Taken { days: TrueDays, doubt: Doubt }
-type TrueDays = Int where 7 <= it <= 19
-type Doubt = Int where 0 <= it <= 3
-
-fn Taken.entered(self) -> Wait { Wait { least: @days - @doubt, most: @days } }
-
-// A nest of M and F whose hen sits from the day of her third egg.
-fn hatched_clutch(nest: Int, opened: Int, eggs: [Taken]) -> List<Entry> {
-  sitting = opened + 3
-  var entries = clutch(nest, opened)
-  entries.push(:sitting(nest, day(sitting)))
-  for at, taken in eggs {
-    entries.push(:hatch(egg_id(nest, at + 1), on(sitting).after(taken.entered())))
-  }
-
-  entries
 }
 
 test "what's expected of an egg agrees with each of its hatched nestmates" (
