@@ -84,10 +84,12 @@ test "a file that was edited to use a band twice is damaged" {
   expect journal.undo(7) fails BadEntry { number: 3, .. }
 }
 
-// This file stands for keepers' diaries, so it mustn't be rewritten to suit a new rule or layout.
+// These files stand for keepers' diaries, so they mustn't be rewritten to suit a new rule or
+// layout.
 const saved_season: [u8] = embed "samples/season.json"
+const saved_visits: [u8] = embed "samples/visits.json"
 
-test "a saved diary with every kind of entry is read, replayed and saved without loss" {
+test "a diary from before visits and rebands is read, replayed and saved without loss" {
   journal = json.decode_saved<Journal>(saved_season)
   expect journal.lines.map(line => line.entry) == [
     :species(shama(), shama_timings),
@@ -109,6 +111,21 @@ test "a saved diary with every kind of entry is read, replayed and saved without
   ]
   expect journal.lines.find_where(line => line.is_undone) == 15
   expect journal.replay().family.bird(band("C")).facts.hatched == between(12, 13)
+  expect json.decode_saved<Journal>(json.encode(journal)) == journal
+}
+
+test "a diary with both versions of visit and a reband is read, replayed and saved without loss" {
+  journal = json.decode_saved<Journal>(saved_visits)
+  expect journal.lines.map(line => line.entry)
+    == first_entries() + [
+      :nest(1, pair("M", "F"), day(0)),
+      :visit(1, Visit { day: day(3), eggs: 3, chicks: 0, lost: 0, follows_newest_egg: true }),
+      :visit(1, Visit { day: day(13), eggs: 1, chicks: 1, lost: 1 }),
+      :reband(band("M"), band("N"), day(14)),
+      :band(egg_id(1, 1), band("C"), day(18)),
+    ]
+  expect journal.replay().family.bird(band("C")).facts
+    == Facts { hatched: between(11, 13), father: band("N"), mother: band("F") }
   expect json.decode_saved<Journal>(json.encode(journal)) == journal
 }
 
