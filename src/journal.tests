@@ -153,9 +153,67 @@ test "a reband is saved as its old band, its new one and its date" {
   expect json.encode(journal) == saved
 }
 
-// With so few nests and eggs, random steps often name the same one.
+test "a species that was saved with a no-break space in its name keeps its birds" {
+  saved = json.encode(journal_with_two_eggs()).replace("shama", "murai\u{a0}batu")
+  diary = json.decode_saved<Journal>(saved).replay()
+  expect diary.species.keys() == [species_name("murai-batu")]
+  expect diary.family.bird(band("M")).species == species_name("murai-batu")
+}
+
+// The tests below draw a nest's entries from these.
+type Record =
+  | lay(days_ago: Gap)
+  | sit
+  | look
+  | hatch(egg: Few, doubt: Gap)
+  | find(egg: Few)
+  | lose(egg: Few)
+  | band(egg: Few)
+  | count(Counting)
+  | set_incubation(least: LateDay)
+
+// A visit's counts are drawn as changes to what its nest has, so that most are accepted.
+data Counting { more_eggs: Slip, more_chicks: Slip, lost: UpToTwo, is_version_1: Bool }
+
+// With so few nests and eggs, random records often name the same one.
 type Few = Int where 1 <= it <= 2
-type Step = hatch(Few, Few) | find(Few, Few) | lose(Few, Few) | look(Few) | undo(Back)
+type Gap = Int where 0 <= it <= 6
+type UpToTwo = Int where 0 <= it <= 2
+type Slip = Int where -1 <= it <= 2
+type LateDay = Int where 9 <= it <= 14  // around when the two clutches are first due
+
+fn Record.entry(self, diary: Diary, nest: Number, date: Int) -> Entry {
+  match self {
+    :lay(days_ago) => :egg(egg_id(nest, diary.nest(nest).eggs.size + 1), on(date - days_ago))
+    :sit => :sitting(nest, day(date))
+    :look => :unhatched(nest, day(date))
+    :hatch(egg, doubt) => :hatch(egg_id(nest, egg), between(date - doubt, date))
+    :find(egg) => :found(egg_id(nest, egg), on(date))
+    :lose(egg) => :loss(egg_id(nest, egg), Loss { day: day(date) })
+    :band(egg) => :band(egg_id(nest, egg), band("C{nest}{egg}"), day(date))
+    :count(counting) => :visit(nest, counting.visit(diary.nest(nest), date))
+    :set_incubation(least) =>
+      :species(shama(), Timings { ..shama_timings, incubation: Wait { least, most: 15 } })
+  }
+}
+
+fn Counting.visit(self, nest: Nest, date: Int) -> Visit {
+  chicks = nest.eggs.count((_, egg) => egg.fate is :hatched(Chick { state: :unbanded, .. }))
+  Visit {
+    day: day(date),
+    eggs: (nest.tally().incubating + @more_eggs - @more_chicks - @lost).clamp(0, 30),
+    chicks: (chicks + @more_chicks).clamp(0, 30),
+    lost: @lost,
+    follows_newest_egg: @is_version_1,
+  }
+}
+
+// The records whose meaning goes by which eggs are incubating.
+type EggRecord = Record where it is :hatch(_, _) | :find(_) | :lose(_) | :look
+
+// After the record at this position, the keeper undoes one of his last few entries that stand.
+data Undo { after: Position, back: Back }
+type Position = Int where 0 <= it < 16
 type Back = Int where 0 <= it <= 3
 
 // What the keeper meant by an entry, when he made it.
@@ -195,99 +253,69 @@ fn takes_for_granted(later: Meaning, earlier: Meaning) -> Bool {
   }
 }
 
-// The entry that a keeper makes for a step, and what he means by it, if the step can happen.
-fn entry_for(step: Step, standing: [Said], today: Int) -> (Entry, Meaning)? {
-  match step {
-    :hatch(nest, egg) | :find(nest, egg) => {
+// Returns none if the keeper can't make that record.
+fn meaning_of(record: EggRecord, nest: Number, standing: [Said]) -> Meaning? {
+  match record {
+    :hatch(egg, _) | :find(egg) => {
       id = egg_id(nest, egg)
-      if stage_meant(standing, id) is not :egg(_) { return none }
-      entry: Entry = if step is :find(_, _) { :found(id, on(today)) } else { :hatch(id, on(today)) }
-      (entry, :hatched(id))
+      if stage_meant(standing, id) is :egg(_) { :hatched(id) } else { none }
     }
-    :lose(nest, egg) => {
+    :lose(egg) => {
       id = egg_id(nest, egg)
-      meaning: Meaning = match stage_meant(standing, id) {
+      match stage_meant(standing, id) {
         :egg(_) => :egg_lost(id)
         :chick => :chick_lost(id)
-        else => return none
+        else => none
       }
-
-      (:loss(id, Loss { day: day(today) }), meaning)
     }
-    :look(nest) => {
+    else => {
       eggs = [egg_id(nest, 1), egg_id(nest, 2)].filter(id => stage_meant(standing, id) is :egg(_))
-      if eggs.is_empty() { return none }
-      (:unhatched(nest, day(today)), :whole(nest, eggs))
+      if eggs.is_empty() { none } else { :whole(nest, eggs) }
     }
-    :undo(_) => none
   }
 }
 
-test "whatever is undone, the other entries keep the meaning that they had" (steps: [Step; 16]) {
-  var journal = two_clutches()
-  var standing = List<Said>()
-  for at, step in steps {
+fn try_undo(edit journal: Journal, edit standing: List<Said>, place: Size) {
+  mistake = standing[place]
+  needing =
+    standing[place + 1..].first_where(said => { takes_for_granted(said.meaning, mistake.meaning) })
+
+  if needing?.entry is some(later) {
+    expect journal.undo(mistake.entry) fails JournalError.needed_by(named) and named == later
+  } else {
+    _ = journal.undo(mistake.entry)
+    _ = standing.remove(place)
+  }
+}
+
+fn expect_as_meant(diary: Diary, standing: [Said]) {
+  for id in four_eggs { expect stage_shown(diary, id) == stage_meant(standing, id) }
+}
+
+test "whatever is undone, the other entries keep the meaning that they had" (
+  records: [(Few, EggRecord); 16],
+  undos: [Undo; 8],
+) {
+  var journal = two_clutches(), standing = List<Said>()
+  for at, (nest, record) in records {
     today = at + 11  // Every egg is due, so no find depends on an earlier hatching.
-    if entry_for(step, standing, today) is some((entry, meaning)) {
-      standing.push(Said { entry: journal.add(day(today), _ => entry).number, day: today, meaning })
-    } else if step is :undo(back) and back < standing.size {
-      place = standing.size - 1 - back
-      mistake = standing[place]
-      needing = standing[place + 1..].first_where(said => {
-        takes_for_granted(said.meaning, mistake.meaning)
-      })
-
-      if needing?.entry is some(later) {
-        expect journal.undo(mistake.entry) fails JournalError.needed_by(named) and named == later
-      } else {
-        _ = journal.undo(mistake.entry)
-        _ = standing.remove(place)
-      }
+    if meaning_of(record, nest, standing) is some(meaning) {
+      change = journal.add(day(today), diary => record.entry(diary, nest, today))
+      standing.push(Said { entry: change.number, day: today, meaning })
+      expect_as_meant(journal.replay(), standing)
     }
 
-    diary = journal.replay()
-    for id in four_eggs { expect stage_shown(diary, id) == stage_meant(standing, id) }
+    for undo in undos {
+      if undo.after != at or undo.back >= standing.size { continue }
+      try_undo(edit journal, edit standing, standing.size - 1 - undo.back)
+      expect_as_meant(journal.replay(), standing)
+    }
   }
 }
 
-test "a species that was saved with a no-break space in its name keeps its birds" {
-  saved = json.encode(journal_with_two_eggs()).replace("shama", "murai\u{a0}batu")
-  diary = json.decode_saved<Journal>(saved).replay()
-  expect diary.species.keys() == [species_name("murai-batu")]
-  expect diary.family.bird(band("M")).species == species_name("murai-batu")
-}
-
-type Gap = Int where 0 <= it <= 6
-type UpToTwo = Int where 0 <= it <= 2
-type Slip = Int where -1 <= it <= 2
-
-// A visit's counts are drawn as changes to what its nest has, so that most are accepted.
-data Counting { more_eggs: Slip, more_chicks: Slip, lost: UpToTwo, is_version_1: Bool }
-type Act = count(Counting) | lay(days_ago: Gap) | sit | hatch_by_hand(Gap) | lose_first
-data Turn { nest: Few, days_later: Gap, act: Act }
-
-fn Counting.visit(self, nest: Nest, today: Int) -> Visit {
-  chicks = nest.eggs.count((_, egg) => egg.fate is :hatched(Chick { state: :unbanded, .. }))
-  Visit {
-    day: day(today),
-    eggs: (nest.tally().incubating + @more_eggs - @more_chicks - @lost).clamp(0, 30),
-    chicks: (chicks + @more_chicks).clamp(0, 30),
-    lost: @lost,
-    follows_newest_egg: @is_version_1,
-  }
-}
-
-fn Turn.entry(self, diary: Diary, today: Int) -> Entry {
-  nest = diary.nest(@nest)
-  first = egg_id(@nest, nest.eggs.keys().first() else 1)
-  match @act {
-    :count(counting) => :visit(@nest, counting.visit(nest, today))
-    :lay(days_ago) => :egg(egg_id(@nest, nest.eggs.size + 1), on(today - days_ago))
-    :sit => :sitting(@nest, day(today))
-    :hatch_by_hand(doubt) => :hatch(first, between(today - doubt, today))
-    :lose_first => :loss(first, Loss { day: day(today) })
-  }
-}
+// A keeper who goes by visits, in order of date, and makes a few other records between them.
+data Turn { nest: Few, days_later: Gap, record: VisitorsRecord }
+type VisitorsRecord = Record where it is :count(_) | :lay(_) | :sit | :hatch(_, _) | :lose(_)
 
 fn eggs_left(nest: Nest) -> List<(Day, Number)> {
   nest.eggs.filter_map((number, egg) => {
@@ -333,7 +361,7 @@ test "a visit does what its eggs, finds, losses and sighting would do by hand" (
   for turn in turns {
     today += turn.days_later
     before = journal.replay()
-    entry = turn.entry(before, today)
+    entry = turn.record.entry(before, turn.nest, today)
     is_accepted = journal.accepts(entry)
     :visit(number, visit) = entry else continue
 
@@ -354,7 +382,7 @@ test "undoing a visit leaves the diary as if it had never been entered" (turns: 
   var journal = two_empty_nests(), today = 0
   for turn in turns {
     today += turn.days_later
-    _ = journal.accepts(turn.entry(journal.replay(), today))
+    _ = journal.accepts(turn.record.entry(journal.replay(), turn.nest, today))
   }
 
   for at, line in journal.lines {
@@ -372,34 +400,6 @@ test "undoing a visit leaves the diary as if it had never been entered" (turns: 
   }
 }
 
-// These are typed in any order, and each has a date of its own.
-type Record =
-  | sit
-  | hatch(Few, doubt: UpToTwo)
-  | find(Few)
-  | count_chicks(Few)
-  | lose(Few)
-  | band(Few)
-  | look
-  | set_incubation
-
-type LateDay = Int where 9 <= it <= 14
-
-fn Record.entry(self, nest: Number, date: Int) -> Entry {
-  match self {
-    :sit => :sitting(nest, day(date))
-    :hatch(egg, doubt) => :hatch(egg_id(nest, egg), between(date - doubt, date))
-    :find(egg) => :found(egg_id(nest, egg), on(date))
-    :count_chicks(chicks) =>
-      :visit(nest, Visit { day: day(date), eggs: 2 - chicks, chicks, lost: 0 })
-    :lose(egg) => :loss(egg_id(nest, egg), Loss { day: day(date) })
-    :band(egg) => :band(egg_id(nest, egg), band("C{nest}{egg}"), day(date))
-    :look => :unhatched(nest, day(date))
-    :set_incubation =>
-      :species(shama(), Timings { ..shama_timings, incubation: Wait { least: date, most: 15 } })
-  }
-}
-
 fn hatched_before_sitting(nest: Nest) -> Bool {
   sitting = nest.sitting_since else return false
   nest.eggs.any((_, egg) => egg.fate is :hatched(chick) and chick.dated.last < sitting)
@@ -407,12 +407,12 @@ fn hatched_before_sitting(nest: Nest) -> Bool {
 
 // The pair's timing would leave such a chick out, however early it was.
 test "no entry or undo leaves a chick that hatched before its hen sat" (
-  records: [(Few, Record, LateDay); 16],
+  records: [(Few, Record, LateDay); 18],
 ) {
   var journal = two_clutches()
   for (nest, record, date) in records {
-    entry = record.entry(nest, date)
     var unchecked = journal.replay(), is_possible = true
+    entry = record.entry(unchecked, nest, date)
     unchecked.apply(entry) catch _ { is_possible = false }
     is_accepted = journal.accepts(entry)
     expect not hatched_before_sitting(journal.replay().nest(nest))
@@ -428,12 +428,20 @@ test "no entry or undo leaves a chick that hatched before its hen sat" (
   }
 }
 
-test "an undo leaves the diary as if the others had been typed without that entry" (
-  records: [(Few, Record, LateDay); 14],
-) {
+// These are typed in any order, and each has a date of its own.
+fn two_clutches_with(records: [(Few, Record, LateDay)]) -> Journal {
   var journal = two_clutches()
-  for (nest, record, date) in records { _ = journal.accepts_typed(record.entry(nest, date)) }
+  for (nest, record, date) in records {
+    _ = journal.accepts_typed(record.entry(journal.replay(), nest, date))
+  }
 
+  journal
+}
+
+test "an undo leaves the diary as if the others had been typed without that entry" (
+  records: [(Few, Record, LateDay); 16],
+) {
+  journal = two_clutches_with(records)
   for at, line in journal.lines {
     without = journal.retyped_without(at)
     var undone = copy journal
@@ -449,9 +457,9 @@ test "an undo leaves the diary as if the others had been typed without that entr
 
 // When each egg was last seen whole, or what became of it. A find that's entered again is dated by
 // more entries, so its first day is left out.
-fn egg_records(diary: Diary) -> List<Egg> {
-  four_eggs.map(id => {
-    egg = diary.nest(id.nest).egg(id.egg)
+fn egg_records(nest: Nest) -> List<Egg> {
+  nest.eggs.keys().sorted().map(number => {
+    egg = nest.egg(number)
     :hatched(chick) = egg.fate else return egg
     seen = chick.found_after else return egg
     Egg { ..egg, fate: :hatched(Chick { ..chick, dated: Span { ..chick.dated, first: seen } }) }
@@ -459,11 +467,9 @@ fn egg_records(diary: Diary) -> List<Egg> {
 }
 
 test "undoing a record of an egg and entering it again loses nothing that's known of any egg" (
-  records: [(Few, Record, LateDay); 6],
+  records: [(Few, Record, LateDay); 7],
 ) {
-  var journal = two_clutches()
-  for (nest, record, date) in records { _ = journal.accepts_typed(record.entry(nest, date)) }
-
+  journal = two_clutches_with(records)
   for at, line in journal.lines {
     if line.entry is not :egg(_, _) | :hatch(_, _) | :found(_, _) | :loss(_, _) | :band(_, _, _) {
       continue
@@ -472,6 +478,9 @@ test "undoing a record of an egg and entering it again loses nothing that's know
     var corrected = copy journal
     _ = corrected.undo(at + 1) catch _ { continue }
     expect corrected.accepts(line.entry)
-    expect egg_records(corrected.replay()) == egg_records(journal.replay())
+    (was, now) = (journal.replay(), corrected.replay())
+    for nest in 1..=2 {
+      expect egg_records(now.nest(nest)) == egg_records(was.nest(nest))
+    }
   }
 }
