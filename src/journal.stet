@@ -3,10 +3,10 @@
 // That also means that making one of those stricter can make old files unreadable.
 import json { Json }
 import ./clashes { Clash }
-import ./hatch_order
 import ./days { Day }
 import ./diary { Diary }
 import ./entries { Entry }
+import ./hatch_order
 import ./nests { Number }
 import ./undo_rules
 

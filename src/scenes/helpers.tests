@@ -30,6 +30,7 @@ pub fn move_to_dawn(date: Str) {
   scenarios.move_clock(dawn - Clock.now())
 }
 
+// For scenes that work out their dates.
 pub fn season_day(number: Int) -> Day {
   (Day.read("2027-01-10") else panic("that's a date")).plus(number)
 }
