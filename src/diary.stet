@@ -374,14 +374,11 @@ spec fn only_eggs_differ(
 // and chicks of an earlier one that's undone.
 fn Diary.visit_nest(edit self, number: Number, visit: Visit) {
   claim only_eggs_differ(old @nests, @nests, number)
-  claim if (old @nests).get(number) is some(before) and @nests.get(number) is some(after) {
-    every kept, was in before.eggs {
-      after.eggs.get(kept) is some(now)
-        and (same_or_found(was, now, visit.day) or lost_or_seen(was, now, visit.day))
-    }
-  }
 
+  // The next claim covers this one, but Diary.apply's proof needs a long search without it.
   claim every kept, was in old @nests { @nests.get(kept) is some(now) and keeps_eggs(was, now) }
+
+  // An egg is as it was, unless this visit found its chick, lost it or saw it whole.
   claim every one: EggId {
     if egg_at(old @nests, one) is some(was) {
       egg_at(@nests, one) is some(now)
