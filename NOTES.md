@@ -48,7 +48,7 @@ These are the ones that neither SPEC.md nor README.md gives.
 - A pair's own timing replaces its species' as the likely window once three of its eggs have incubations known to within a day, as they are if the sitting is recorded and `unhatched` is entered the day before a find. In that learning, a find isn't taken to be quicker than both its species and the quickest that any of its pair's eggs has surely been.
 - After one egg hatches, its nestmates are expected to take as long, give or take a day. If it kept to its species' timing, they're held to that too, or to the pair's if it kept to both.
 - Learning never delays a check. In working out a pair's earliest day, a hatching whose day isn't known counts as on its latest.
-- Every find, by `hatch` or by a visit, is dated from the later of its egg's earliest day and its last sighting, going by the entries that stand before it. So undoing an earlier sighting, `species`, `sitting` or early hatching dates it afresh, even if its chick is banded. Later entries only widen its days, as they do if the species' incubation is shortened, or any of the pair's eggs turns out to have hatched early, even this one.
+- Every find, by `hatch` or by a visit, is dated from the later of its egg's earliest day and its last sighting, going by the entries that stand before it. So undoing an earlier sighting, `species`, `sitting` or early hatching dates it afresh, even if its chick is banded. Later entries only widen its days, as they do if the species' incubation is shortened, or any of the pair's eggs turns out to have hatched early, even this one. Rule 1 goes by those widened days.
 
 ### The day's checks
 - A nest's next visit is counted from the first day that one of its incubating eggs could hatch, which is never before that egg's last sighting, even if it's overdue. It's due after the band ages' spread, or the youngest band age if that's less, but at least a day.
